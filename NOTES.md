@@ -1,0 +1,13 @@
+# Notes
+
+## Open questions about the spec
+- **How many positions are "a few"?** Three words, or four in a command of 8 or 9 words, or five in a longer one.
+- **What is the program of `sudo rm x`, or of `git push`?** The cautious reading is used: `sudo rm` and `sudo ls` are different programs, as are `git push` and `git pull`, and so is whatever follows `|`, `&&` or `;`.
+- **When is a combination new?** When no command anywhere in the history has the same words. Spacing doesn't count, but quoting does, so `'a'` and `a` are different values.
+
+## Rules that must always hold
+1. I can rebuild every command in my history from its pattern, byte for byte, with its quotes and spacing.
+2. Commands that start with different programs never share a pattern.
+3. A combination that I've never used is labeled as new before it's printed, and one that I have used isn't.
+4. A gap offers every value that I've used there and no other, and those that went with my earlier picks come first.
+5. The command is only printed. Nothing is run, my history isn't changed, and if I back out nothing is printed.
