@@ -1,0 +1,66 @@
+// histpick FILE
+//
+// Lets the user put together a command from her shell history, and prints it.
+import cli
+import io
+import screen_io { ScreenIo }
+import terminal
+import extra/term_ui as ui
+import ./app { App }
+import ./history
+import ./view
+
+// The command is only ever printed.
+claim never uses programs
+
+// Picks a command from your shell history, and prints it without running it.
+data Options { file: cli.File }
+
+Options is cli.Cli { file as "FILE" }
+
+// How long the program has to finish after a signal such as SIGTERM.
+const time_to_stop = 5s
+
+const exit_nothing_chosen: u8 = 1
+const exit_trouble: u8 = 2
+const exit_interrupted: u8 = 130  // as a shell reports Ctrl-C
+
+// The screen is drawn on the terminal even if the output is captured, as in `x=$(histpick)`.
+fn run_on_screen(edit app: App, commands: [List<u8>]) -> ui.Ending {
+  (ending, received) = terminal.take_over_output(() => {
+    terminal.full_screen(time_to_stop, screen => with ScreenIo = screen.io() {
+      ui.run_without_undo((edit provider) => with ui.View = edit provider {
+        view.show(edit app, commands)
+      })
+    })
+  })
+
+  // If a signal stopped the program, it exits by that signal once main has returned.
+  if received is some(signal) { Signals.exit_with_signal(signal) }
+  ending
+}
+
+fn main() -> u8 {
+  options = cli.read<Options>("histpick") catch e { return cli.report(e) }
+  file = io.read(options.file.path()) catch e {
+    return io.report(exit_trouble, "histpick: can't read the history: {e}")
+  }
+
+  commands = history.parse(file)
+  if commands.is_empty() {
+    return io.report(exit_trouble, "histpick: the history has no commands")
+  }
+
+  var app = App.new()
+  ending = run_on_screen(edit app, commands) catch e {
+    return io.report(exit_trouble, "histpick: can't use the terminal: {e}")
+  }
+
+  if ending is :interrupted { return exit_interrupted }
+  command = app.chosen else return exit_nothing_chosen
+  io.write_stdout(concat([command, "\n"])) catch e {
+    return io.report(exit_trouble, "histpick: can't print the command: {e}")
+  }
+
+  0
+}

@@ -1,0 +1,57 @@
+// These tests run the real main on a fake terminal. Time is simulated, so waiting takes no time.
+import sockets { FakeSignals }
+import system { FakeDisk, FakeEnv, FakeLog, FakeStdin, FakeStdout }
+import unix { FakeTerminal }
+
+with Env = FakeEnv { arguments: ["history"], trusts_arguments: true },
+  Fs, Disk, FileInfo, FileControl = FakeDisk.new(),
+  Log = FakeLog.new(),
+  Signals = FakeSignals.new(),
+  Stdin = FakeStdin { input: [], stays_open: true },
+  Stdout, Console = FakeStdout.new(),
+  Terminal = FakeTerminal.new()
+
+// Runs main on a history file, and types each group of keys a second after the one before it.
+fn pick(file: [u8], keys: [Str]) -> u8 {
+  run_as_written()  // If a key were lost, the program would rightly keep running.
+  Fs.files["history"] = file
+  for index, group in keys { Stdin.after(1s * (index + 1), group) }
+  main()
+}
+
+// Returns what was written after the last escape sequence, which is the one that leaves the screen.
+fn printed() -> List<u8> {
+  (_, after) = Stdout.out.cut_bytes("\x1b[?1049l")
+  after else panic("the screen was never left")
+}
+
+test "the chosen command is printed, and the terminal is put back" {
+  expect pick("echo  'a b'\n", ["\r"]) == 0 and Terminal.mode is :normal
+  expect printed() == "echo  'a b'\n"
+}
+
+test "Esc prints nothing" { expect pick("ls\n", ["\x1b"]) == 1 and printed().is_empty() }
+
+test "Ctrl-C prints nothing" {
+  expect pick("ls\n", ["\x03"]) == 130 and printed().is_empty()
+}
+
+test "the terminal is put back after SIGTERM" {
+  Signals.after(1s, :term)
+  _ = pick("ls\n", [])
+  expect Terminal.mode is :normal and Signals.exit_signal == :term and printed().is_empty()
+}
+
+test "it says so if there's no terminal" {
+  Terminal.attached = false
+  expect pick("ls\n", []) == 2 and Log.lines.any(line => line.contains("can't use the terminal"))
+}
+
+test "it says so if the history is missing" {
+  run_as_written()
+  expect main() == 2 and Log.lines.any(line => line.contains("can't read the history"))
+}
+
+test "it says so if the history is empty" {
+  expect pick("\n", []) == 2 and Log.lines.any(line => line.contains("has no commands"))
+}
