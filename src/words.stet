@@ -1,0 +1,134 @@
+// Splits a command line into words as a shell would, but keeps the quotes and the spacing.
+
+pub type Kind =
+  | plain
+  | separator    // such as | or &&, after which another command starts
+  | redirection  // such as > or 2>&
+  | comment
+  | unclosed  // a word whose quote or bracket is still open at the end of the line
+
+// `space` is what stood between this word and the one before it.
+pub data Word { space: List<u8>, text: List<u8>, kind: Kind }
+
+pub data Line { words: List<Word>, trailing_space: List<u8> }
+
+pub spec fn joined(words: [Word]) -> [u8] { words.flat_map(word => word.space + word.text) }
+
+// What the scanner is inside of.
+table Nesting   | closer: u8 | has_escapes: Bool {
+  single_quotes | '\''       | false
+  dollar_quotes | '\''       | true
+  double_quotes | '"'        | true
+  backticks     | '`'        | true
+  parentheses   | ')'        | true
+  braces        | '}'        | true
+}
+
+// In both lists, an operator comes before any that it starts with.
+const separators: List<Text> = ["&&", "||", "|&", ";;", "|", "&", ";", "(", ")", "\n"]
+
+const redirections: List<Text> = [
+  "&>>", "&>", "<<<", "<<-", "<<", "<&", "<>", "<", ">>", ">&", ">|", ">",
+]
+
+const digits = ascii_set("0123456789")
+const word_breaks = ascii_set(" \t\n|&;()<>")
+
+pub fn split(line: [u8]) -> Line {
+  // No byte is lost, added or moved.
+  claim joined(result.words) + result.trailing_space == line
+
+  var words = List<Word>(), at = 0
+  loop {
+    invariant 0 <= at <= line.size and joined(words) == line[..at]
+
+    start = skip_space(line, at)
+    if start == line.size { return Line { words, trailing_space: line[at..] } }
+    (size, kind) = first_word(line[start..])
+    words.push(Word { space: line[at..start], text: line[start..start + size], kind })
+    at = start + size
+  }
+}
+
+// A backslash before a line break continues the line, so it counts as space.
+fn skip_space(line: [u8], from: Size) -> Size {
+  require from <= line.size
+  claim from <= result <= line.size
+
+  var at = from
+  while at < line.size {
+    if line[at] is ' ' | '\t' {
+      at += 1
+    } else if line[at..].starts_with("\\\n") {
+      at += 2
+    } else {
+      break
+    }
+  }
+
+  at
+}
+
+// Returns the size and the kind of the word that `rest` starts with.
+fn first_word(rest: [u8]) -> (Size, Kind) {
+  if rest.starts_with("#") { return (rest.find_or_end('\n'), :comment) }
+
+  // The number of a file descriptor belongs to its redirection, as in 2>.
+  number = rest.skip(0, digits)
+  if opening(rest[number..], none) is none {
+    if leading(redirections, rest[number..]) is some(size)
+        and (number == 0 or rest[number] != '&') {
+      return (number + size, :redirection)
+    }
+
+    if leading(separators, rest) is some(size) { return (size, :separator) }
+  }
+
+  if plain_size(rest) is some(size) { (size, :plain) } else { (rest.size, :unclosed) }
+}
+
+// Returns the size of the operator that `rest` starts with.
+fn leading(operators: [Text], rest: [u8]) -> Size? {
+  operators.first_where(operator => rest.starts_with(operator))?.size
+}
+
+// Returns the size of the plain word that `rest` starts with, or none if it's never closed.
+fn plain_size(rest: [u8]) -> Size? {
+  var open = List<Nesting>(), at = 0
+  while at < rest.size {
+    inside: Nesting? = open.last()
+    if rest[at] == '\\' and (inside?.has_escapes else true) {
+      if at + 1 == rest.size { return none }
+      at += 2
+    } else if inside?.closer == rest[at] {
+      _ = open.pop()
+      at += 1
+    } else if opening(rest[at..], inside) is some((size, nesting)) {
+      open.push(nesting)
+      at += size
+    } else if inside is none and word_breaks.has(rest[at]) {
+      break
+    } else {
+      at += 1
+    }
+  }
+
+  if open.is_empty() { at } else { none }
+}
+
+// If `rest` starts with a quote or a bracket that counts here, returns its size and what it opens.
+fn opening(rest: [u8], inside: Nesting?) -> (Size, Nesting)? {
+  if inside is :single_quotes | :dollar_quotes | :backticks { return none }
+  match rest {
+    ['$', '(', ..] => (2, :parentheses)
+    ['$', '{', ..] => (2, :braces)
+    ['`', ..] => (1, :backticks)
+    _ if inside == :double_quotes => none
+    ['$', '\'', ..] => (2, :dollar_quotes)
+    ['\'', ..] => (1, :single_quotes)
+    ['"', ..] => (1, :double_quotes)
+    ['<' | '>', '(', ..] if inside is none => (2, :parentheses)
+    ['(', ..] if inside == :parentheses => (1, :parentheses)
+    else => none
+  }
+}

@@ -1,0 +1,68 @@
+import shlex
+
+fn texts(line: Str) -> List<Text> { split(line).words.map(word => word.text.utf8_lossy()) }
+
+fn kinds(line: Str) -> List<Kind> { split(line).words.map(word => word.kind) }
+
+test "blanks separate words, and are kept" {
+  expect split(" ls \t-l  ") == Line {
+    words: [
+      Word { space: " ".bytes, text: "ls".bytes, kind: :plain },
+      Word { space: " \t".bytes, text: "-l".bytes, kind: :plain },
+    ],
+    trailing_space: "  ".bytes,
+  }
+
+  expect texts("ls \\\n  -l") == ["ls", "-l"]
+}
+
+test "quotes and backslashes hold a word together" {
+  expect texts(`cp 'a b' "c d" e\ f ''`) == ["cp", `'a b'`, `"c d"`, `e\ f`, "''"]
+  expect texts(`x "it's" 'say "hi' a"b c"'d e'f`) == ["x", `"it's"`, `'say "hi'`, `a"b c"'d e'f`]
+  expect texts(`x "a\" b" 'a\' $'a\' b' "$'" y`)
+    == ["x", `"a\" b"`, `'a\'`, `$'a\' b'`, `"$'"`, "y"]
+  expect texts("ssh web 'ls | wc; id\n'") == ["ssh", "web", "'ls | wc; id\n'"]
+}
+
+test "a substitution is part of its word" {
+  word = each(
+    `$(date +"%F )")`,
+    `"$(echo "a b")"`,
+    `$((1 + (2 * 3)))`,
+    `${name:-a b}.txt`,
+    `<(sort a | uniq)`,
+    `2>(tee log)`,
+    "`ls -l`",
+    `'$('`,
+  )
+  expect texts("x {word} y") == ["x", word, "y"]
+}
+
+test "operators are words, with or without spaces around them" {
+  expect texts("a|b&&c;d >>e 2>&1 &")
+    == ["a", "|", "b", "&&", "c", ";", "d", ">>", "e", "2>&", "1", "&"]
+  expect kinds("a|b >c") == [:plain, :separator, :plain, :redirection, :plain]
+  expect texts("a 2 >b c2>d 3&>e") == ["a", "2", ">", "b", "c2", ">", "d", "3", "&>", "e"]
+}
+
+test "a comment runs to the end of its line" {
+  expect texts("ls a#b # it's here\npwd") == ["ls", "a#b", "# it's here", "\n", "pwd"]
+}
+
+test "a word that's never closed takes the rest of the line" {
+  word = each("'a b", "\"a b", "$(a b", "a\\")
+  expect texts("x {word}") == ["x", word] and kinds("x {word}") == [:plain, :unclosed]
+}
+
+test "any bytes are split without loss, into words that aren't empty" (choices: List<u8>) {
+  special = " \t\n\\'\"`$()\{}<>|&;#2a"
+  line = choices.map(byte => if byte < 200 { special.bytes[byte % special.size] } else { byte })
+  parts = split(line)
+  expect parts.words.flat_map(word => word.space + word.text) + parts.trailing_space == line
+  expect parts.words.all(word => not word.text.is_empty())
+}
+
+test "words that another library has quoted are found again" (values: List<Text>) {
+  quoted = values.map(value => shlex.quote(value))
+  expect texts(quoted.join(" ")) == quoted
+}
