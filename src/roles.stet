@@ -1,0 +1,131 @@
+// Decides which words of a command may vary within a pattern, and which say what it runs.
+import ./words { Word }
+
+// A word only ever takes the place of another that has the same role.
+pub type Role =
+  | fixed(List<u8>)  // a program or a piece of the shell's syntax, which never varies
+  | assignment
+  | option
+  | operand
+  | comment
+
+// What the next plain word is.
+type Expecting =
+  | program
+  | wrapped(Wrapper)       // the wrapper's own option, or the program that it runs
+  | option_value(Wrapper)  // perhaps the value of the wrapper's option, and perhaps the program
+  | subcommand
+  | argument
+
+// Programs that run another, with their common options that take no value.
+table Wrapper | flags: Str {
+  sudo        | "-A -b -E -H -i -n -s"
+  doas        | "-n"
+  env         | "-i"
+  time        | "-p -v"
+  timeout     | ""
+  nice        | ""
+  ionice      | ""
+  nohup       | ""
+  exec        | ""
+  command     | "-p -v"
+  watch       | "-d"
+  xargs       | "-0 -r -t"
+}
+
+// A command follows each of these.
+const keywords = "if then elif else while until do ! \{"
+
+const programs_with_subcommands =
+  "git docker podman kubectl helm terraform apt apt-get dnf yum brew npm pip pip3 cargo go"
+
+const name_bytes = ascii_set_where(c => c is 'a'..='z' | 'A'..='Z' | '0'..='9' | '_')
+
+// Whether the word sets a variable, as LANG=C does.
+pub fn is_assignment(word: Word) -> Bool {
+  name_size = word.text.skip(0, name_bytes)
+  rest = word.text[name_size..]
+  word.kind == :plain
+    and name_size > 0
+    and not word.text[0].is_digit()
+    and (rest.starts_with("=") or rest.starts_with("+="))
+}
+
+// Whether the command starts with this word, once any variables have been set.
+pub spec fn is_start(words: [Word], index: Int) -> Bool {
+  0 <= index < words.size
+    and not is_assignment(words[index])
+    and every earlier in 0..index { is_assignment(words[earlier]) }
+}
+
+pub fn of(words: [Word]) -> List<Role> {
+  claim result.size == words.size
+  claim every index, role in result {
+    if role is :fixed(text) { text == words[index].text }
+  }
+
+  claim every index, role in result {
+    if is_start(words, index) { role is :fixed(_) }
+  }
+
+  var roles = List<Role>(), expecting = Expecting.program
+  for index, word in words {
+    invariant roles.size == index
+    invariant if words[..index].all(earlier => is_assignment(earlier)) { expecting is :program }
+    invariant every at, role in roles {
+      if role is :fixed(text) { text == words[at].text }
+    }
+
+    invariant every at, role in roles {
+      if is_start(words, at) { role is :fixed(_) }
+    }
+
+    if word.kind == :separator { expecting = :program }
+    roles.push(match word.kind {
+      :plain if index > 0 and words[index - 1].kind == :redirection => {
+        if starts_here_document(words[index - 1]) { :fixed(word.text) } else { :operand }
+      }
+      :plain => read_plain(edit expecting, word)
+      :comment if expecting is not :program => :comment
+      :comment | :separator | :redirection | :unclosed => :fixed(word.text)
+    })
+  }
+
+  roles
+}
+
+// The word after << has to match the document's last line, so it can't vary by itself.
+pub fn starts_here_document(word: Word) -> Bool {
+  word.kind == :redirection and word.text.contains("<<") and not word.text.contains("<<<")
+}
+
+fn read_plain(edit expecting: Expecting, word: Word) -> Role {
+  is_option = word.text.starts_with("-")
+  match expecting {
+    :program | :wrapped(_) if is_assignment(word) => return :assignment
+    :program => expecting = after_program(word.text)
+    :wrapped(wrapper) | :option_value(wrapper) if is_option => {
+      has_no_value = is_among(wrapper.flags, word.text) or word.text == "--" or word.text.has('=')
+      expecting = if has_no_value { :wrapped(wrapper) } else { :option_value(wrapper) }
+    }
+    :wrapped(_) if word.text.first() is some('0'..='9') => {}  // as in timeout 5s
+    :wrapped(_) => expecting = after_program(word.text)
+    :option_value(wrapper) => expecting = :wrapped(wrapper)
+    :subcommand if not is_option => expecting = :argument
+    :subcommand | :argument => {
+      expecting = :argument
+      return if is_option { :option } else { :operand }
+    }
+  }
+
+  :fixed(word.text)
+}
+
+fn after_program(path: [u8]) -> Expecting {
+  name = path.cut_last('/').1 else path
+  if Wrapper.from_name(name.utf8_lossy()) is some(wrapper) { return :wrapped(wrapper) }
+  if is_among(keywords, path) { return :program }
+  if is_among(programs_with_subcommands, name) { :subcommand } else { :argument }
+}
+
+fn is_among(names: Str, word: [u8]) -> Bool { names.words().any(name => name.bytes == word) }
