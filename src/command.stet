@@ -1,0 +1,86 @@
+// The distinct commands of a history, split into words.
+import ./roles { Role }
+import ./words { Word }
+
+// `last` is the position of the latest use in the history.
+pub data Usage { count: Size = 0, last: Size = 0 }
+
+pub fn Usage.plus(self, other: Usage) -> Usage {
+  Usage { count: @count + other.count, last: max(@last, other.last) }
+}
+
+// A sort key that puts the most used first, and then the most recent.
+pub fn Usage.order(self) -> (Int, Int) { (-@count, -@last) }
+
+// What two commands need in common at each position to share a pattern. Whether a word touches the
+// one before it is part of that, since a value could change its meaning there: `2 >x` isn't `2>x`.
+pub data Slot { role: Role, touches_previous: Bool }
+
+pub type Command {
+  pub readonly text: List<u8>,
+  pub readonly words: List<Word>,
+  pub readonly trailing_space: List<u8>,
+  pub readonly shape: List<Slot>,
+  pub readonly usage: Usage,
+}
+  claim words.joined(@words) + @trailing_space == @text
+  claim @shape.size == @words.size
+  claim every index, slot in @shape {
+    if slot.role is :fixed(text) {
+      text == @words[index].text
+    } else {
+      not roles.is_start(@words, index)
+    }
+  }
+
+pub fn Command.new(text: [u8], usage: Usage) -> Command {
+  claim result.text == text
+
+  line = words.split(text)
+  word_roles = roles.of(line.words)
+  var shape = List<Slot>()
+  for index, word in line.words {
+    invariant shape.size == index and every at, slot in shape { slot.role == word_roles[at] }
+
+    shape.push(Slot { role: word_roles[index], touches_previous: index > 0 and word.space.is_empty() })
+  }
+
+  Command { text, words: line.words, trailing_space: line.trailing_space, shape, usage }
+}
+
+// Returns one Command for each different entry of the history.
+pub fn all_distinct(entries: [List<u8>]) -> List<Command> {
+  claim every entry in entries {
+    any command in result { command.text == entry }
+  }
+
+  claim every command in result { entries.has(command.text) }
+
+  var usages = Map<List<u8>, Usage>()
+  for position, entry in entries {
+    edit usage = usages.get_or_insert(entry, Usage {})
+    usage = usage.plus(Usage { count: 1, last: position })
+  }
+
+  usages.map((text, usage) => Command.new(text, usage))
+}
+
+pub fn Command.has_words(self, texts: [List<u8>]) -> Bool {
+  @words.size == texts.size and every index, word in @words { word.text == texts[index] }
+}
+
+// Writes other words with this command's spacing. With its own words, that's the command itself.
+pub fn Command.respell(self, texts: [List<u8>]) -> List<u8> {
+  require texts.size == @words.size
+  claim if @has_words(texts) { result == @text }
+
+  var line = List<u8>()
+  for index, word in @words {
+    invariant if @has_words(texts) { line == words.joined(@words[..index]) }
+
+    line.extend(word.space)
+    line.extend(texts[index])
+  }
+
+  line + @trailing_space
+}
