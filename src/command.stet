@@ -32,6 +32,9 @@ pub type Command {
       not roles.is_start(@words, index)
     }
   }
+  claim every index, slot in @shape {
+    if roles.is_before_start(@words, index) { slot.role is :assignment }
+  }
 
 pub fn Command.new(text: [u8], usage: Usage) -> Command {
   claim result.text == text
@@ -42,7 +45,10 @@ pub fn Command.new(text: [u8], usage: Usage) -> Command {
   for index, word in line.words {
     invariant shape.size == index and every at, slot in shape { slot.role == word_roles[at] }
 
-    shape.push(Slot { role: word_roles[index], touches_previous: index > 0 and word.space.is_empty() })
+    shape.push(Slot {
+      role: word_roles[index],
+      touches_previous: index > 0 and word.space.is_empty(),
+    })
   }
 
   Command { text, words: line.words, trailing_space: line.trailing_space, shape, usage }

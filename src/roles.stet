@@ -58,6 +58,11 @@ pub spec fn is_start(words: [Word], index: Int) -> Bool {
     and every earlier in 0..index { is_assignment(words[earlier]) }
 }
 
+// Whether this word and all those before it set variables.
+pub spec fn is_before_start(words: [Word], index: Int) -> Bool {
+  0 <= index < words.size and every earlier in 0..=index { is_assignment(words[earlier]) }
+}
+
 pub fn of(words: [Word]) -> List<Role> {
   claim result.size == words.size
   claim every index, role in result {

@@ -1,0 +1,100 @@
+// Commands that are the same but for the words in a few gaps.
+import ./command { Command, Usage }
+import ./roles
+
+// How many positions count as "a few".
+pub fn max_gaps(word_count: Size) -> Size { (word_count / 2).clamp(3, 5) }
+
+// `gaps` holds the positions of the words that vary, from left to right.
+pub type Pattern { pub readonly commands: List<Command>, pub readonly gaps: List<Size> }
+  claim @commands.size > 0
+  claim every gap in @gaps { gap < @commands[0].words.size }
+  claim every member in @commands { member.shape == @commands[0].shape }
+
+  // Outside the gaps, every command has the same words.
+  claim every member in @commands {
+    every position, word in member.words {
+      @gaps.has(position) or word.text == @commands[0].words[position].text
+    }
+  }
+
+// Commands that start with different programs never share a pattern.
+pub proof fn has_one_program(pattern: Pattern, a: Command, b: Command, a_at: Size, b_at: Size) {
+  require pattern.commands.has(a), pattern.commands.has(b)
+  require roles.is_start(a.words, a_at), roles.is_start(b.words, b_at)
+
+  claim a.words[a_at].text == b.words[b_at].text
+
+  prove a.shape == b.shape
+  prove a.shape[a_at].role is :fixed(_) and b.shape[b_at].role is :fixed(_)
+  prove if a_at < b_at { roles.is_before_start(b.words, a_at) }
+  prove if b_at < a_at { roles.is_before_start(a.words, b_at) }
+  prove a_at == b_at
+}
+
+pub fn Pattern.new(first: Command) -> Pattern {
+  claim result.commands == [first]
+
+  Pattern { commands: [first], gaps: [] }
+}
+
+// The command that supplies the words outside the gaps, and the spacing of a new combination.
+pub fn Pattern.model(self) -> read Command { @commands[0] }
+
+pub fn Pattern.usage(self) -> Usage {
+  var total = Usage {}
+  for member in @commands { total = total.plus(member.usage) }
+  total
+}
+
+// Returns how many more gaps `other` would open, or none if it doesn't belong here.
+pub fn Pattern.cost_of(self, other: Command) -> Size? {
+  claim if result is not none { other.shape == @commands[0].shape }
+
+  if other.words.size != @model().words.size { return none }
+  var cost = 0
+  for position in 0..other.words.size {
+    if @opens_gap(other, position) { cost += 1 }
+    if @gaps.size + cost > max_gaps(other.words.size) { return none }
+  }
+
+  if other.shape == @model().shape { cost } else { none }
+}
+
+fn Pattern.opens_gap(self, other: Command, position: Size) -> Bool {
+  other.words[position].text != @model().words[position].text and not @gaps.has(position)
+}
+
+pub fn Pattern.add(edit self, other: Command) {
+  proved require other.shape == @commands[0].shape
+  claim @commands == old @commands + [other]
+
+  var gaps = List<Size>()
+  for position in 0..other.words.size {
+    invariant every gap in gaps { gap < position }
+    invariant every at in 0..position { gaps.has(at) == (@gaps.has(at) or @opens_gap(other, at)) }
+
+    if @gaps.has(position) or @opens_gap(other, position) { gaps.push(position) }
+  }
+
+  @gaps = gaps
+  @commands.push(other)
+}
+
+// Returns the word that one of this pattern's commands has in each gap.
+pub fn Pattern.values_of(self, member: Command) -> List<List<u8>> {
+  @gaps.map(position => member.words[position].text)
+}
+
+// Returns the words of the command that has these values in its gaps.
+pub fn Pattern.fill(self, values: [List<u8>]) -> List<List<u8>> {
+  require values.size == @gaps.size
+  claim result.size == @commands[0].words.size
+  claim every member in @commands {
+    if values == @values_of(member) { member.has_words(result) }
+  }
+
+  List.filled_by(@model().words.size, position => {
+    if @gaps.find(position) is some(gap) { values[gap] } else { @model().words[position].text }
+  })
+}
