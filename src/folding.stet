@@ -1,0 +1,125 @@
+// Sorts commands into patterns. Each command joins the pattern in which it opens the fewest gaps,
+// or else starts one.
+import ./command { Command }
+import ./pattern { Pattern }
+
+// A word at a position.
+data Cell { position: Size, text: List<u8> }
+
+// For each cell, the patterns whose model has it.
+type Index { patterns_by_cell: Map<Cell, List<Size>> = Map() }
+
+// Whether the patterns hold all of these commands, and no others.
+pub spec fn hold_exactly(patterns: [Pattern], commands: [Command]) -> Bool {
+  (every wanted in commands {
+    any holder in patterns { holder.commands.has(wanted) }
+  })
+    and every holder in patterns {
+      every member in holder.commands { commands.has(member) }
+    }
+}
+
+// Returns the patterns, with the most used first.
+pub fn fold(commands: [Command]) -> List<Pattern> {
+  claim hold_exactly(result, commands)
+
+  groups = commands.group_by(next => next.shape).values()
+  prove every wanted in commands {
+    any alike in groups { alike.has(wanted) }
+  }
+
+  prove every alike in groups {
+    every member in alike { commands.has(member) }
+  }
+
+  var patterns = List<Pattern>()
+  for done, alike in groups {
+    invariant every holder in patterns {
+      every member in holder.commands { commands.has(member) }
+    }
+
+    invariant every group in groups[..done] {
+      every wanted in group {
+        any holder in patterns { holder.commands.has(wanted) }
+      }
+    }
+
+    folded = fold_alike(typical_first(alike))
+    prove hold_exactly(folded, alike)
+    patterns.append(folded)
+  }
+
+  prove hold_exactly(patterns, commands)
+  patterns.sort_by(folded => folded.usage().order())
+  patterns
+}
+
+// Folds commands that have the same shape.
+fn fold_alike(commands: [Command]) -> List<Pattern> {
+  claim hold_exactly(result, commands)
+
+  var patterns = List<Pattern>(), index = Index {}
+  for done, next in commands {
+    invariant hold_exactly(patterns, commands[..done])
+
+    if closest(patterns, index.candidates(next, patterns.size), next) is some(at) {
+      patterns[at].add(next)
+    } else {
+      index.add(next, patterns.size)
+      patterns.push(Pattern.new(next))
+    }
+  }
+
+  patterns
+}
+
+// Returns the candidate in which `next` opens the fewest gaps. The earliest wins a tie.
+fn closest(patterns: [Pattern], candidates: [Size], next: Command) -> Size? {
+  claim if result is some(at) {
+    at < patterns.size and next.shape == patterns[at].commands[0].shape
+  }
+
+  var best: (Size, Size)? = none
+  for at in candidates {
+    invariant if best is some((_, found)) {
+      found < patterns.size and next.shape == patterns[found].commands[0].shape
+    }
+
+    cost = patterns[at].cost_of(next) else continue
+    if best is not some(so_far) or (cost, at) < so_far { best = (cost, at) }
+  }
+
+  best?.1
+}
+
+// Puts the commands with the commonest words first. Otherwise an oddity that came early could use
+// up a pattern's gaps, and split the family that it resembles.
+fn typical_first(commands: [Command]) -> List<Command> {
+  claim is_permutation(result, commands)
+
+  var counts = Map<Cell, Int>()
+  for counted in commands {
+    for cell in cells(counted) { counts.increment(cell) }
+  }
+
+  commands.sorted_by(next => (-cells(next).sum(cell => counts[cell]), next.usage.order()))
+}
+
+fn cells(of: Command) -> List<Cell> {
+  List.filled_by(of.words.size, position => Cell { position, text: of.words[position].text })
+}
+
+fn Index.add(edit self, model: Command, at: Size) {
+  for cell in cells(model) { @patterns_by_cell.get_or_insert(cell, []).push(at) }
+}
+
+// Returns every pattern that `next` might join, some of them twice. To join one, it can differ from
+// the model in `max_gaps` cells at most, so of any `max_gaps + 1` cells they share one. Looking up
+// the rarest keeps thousands of unrelated commands from all being compared with each other.
+fn Index.candidates(self, next: Command, pattern_count: Size) -> List<Size> {
+  limit = pattern.max_gaps(next.words.size)
+  if next.words.size <= limit { return List.filled_by(pattern_count, at => at) }
+
+  rarest = cells(next).sorted_by(cell => @patterns_by_cell.get(cell)?.size else 0)
+  rarest[..limit + 1].flat_map(cell => @patterns_by_cell.get(cell) else [])
+}

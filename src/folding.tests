@@ -1,0 +1,63 @@
+import ./samples { Sample }
+
+// Shows each pattern with _ for a gap, and how often it was used.
+fn outlines(history: [List<u8>]) -> List<Text> {
+  fold(command.all_distinct(history)).map(folded => {
+    filled = folded.fill(List.filled(folded.gaps.size, copy "_".bytes))
+    "{folded.usage().count} {filled.join(" ").utf8_lossy()}"
+  })
+}
+
+// The positions at which the commands don't all have the same word.
+fn differences(commands: [Command]) -> List<Size> {
+  first = commands[0].words
+  List
+    .filled_by(first.size, at => Size(at))
+    .filter(at => commands.any(other => other.words[at].text != first[at].text))
+}
+
+test "commands that differ in a few words are folded, and the most used come first" {
+  history = samples.entries([
+    "ls",
+    "scp a.txt web:/tmp",
+    "scp 'b c.txt'  db:/tmp ",
+    "git push origin main",
+    "git pull origin main",
+    "scp a.txt web:/tmp",
+    "git push origin fix",
+  ])
+  expect outlines(history) == ["3 scp _ _", "2 git push origin _", "1 git pull origin main", "1 ls"]
+}
+
+test "families with the same shape stay apart" {
+  var history = List<List<u8>>()
+  for host in ["web", "db"] {
+    history.push(concat(["ssh {host} tail -n 9 log"]))
+    history.push(concat(["ssh {host} du -d 1 /var"]))
+  }
+
+  expect outlines(history) == ["2 ssh _ du -d 1 /var", "2 ssh _ tail -n 9 log"]
+}
+
+test "an oddity doesn't split a family, wherever it comes" {
+  var history =
+    samples.entries(["x a b c h1 f1", "x a b c h1 f2", "x a b c h2 f1", "x a b c h2 f2"])
+  history.insert(each(0..=4), concat(["x p q r h1 f1"]))
+  expect outlines(history) == ["4 x a b c _ _", "1 x p q r h1 f1"]
+}
+
+test "the gaps are just the words that differ, and no two patterns could be one" (
+  history: List<Sample>,
+) {
+  patterns = fold(command.all_distinct(samples.generated(history)))
+  expect patterns.sum(folded => folded.usage().count) == history.size
+  for at, folded in patterns {
+    limit = pattern.max_gaps(folded.model().words.size)
+    expect folded.gaps == differences(folded.commands) and folded.gaps.size <= limit
+    for other in patterns[..at] {
+      if other.model().shape == folded.model().shape {
+        expect differences(other.commands + folded.commands).size > limit
+      }
+    }
+  }
+}

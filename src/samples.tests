@@ -1,0 +1,25 @@
+// Histories for the tests of several modules.
+
+pub fn entries(lines: [Str]) -> List<List<u8>> { lines.map(line => copy line.bytes) }
+
+type Pick = Int where 0 <= it < 6
+
+// Generated commands draw on few words, so that they often nearly match.
+pub data Sample { program: Pick, arguments: [Pick; 5], length: Pick, is_spaced_out: Bool }
+
+const programs: List<Text> = ["cp", "cp", "cp", "mv", "A=1 cp", "sudo mv"]
+const arguments: List<Text> = ["a", "b", "'c d'", `"it's"`, `e\ f`, "-v"]
+
+pub fn Sample.text(self) -> Text {
+  var text = programs[@program]
+  for pick in @arguments[..@length] {
+    text.add(if @is_spaced_out { "  " } else { " " })
+    text.add(arguments[pick])
+  }
+
+  text
+}
+
+pub fn generated(samples: [Sample]) -> List<List<u8>> {
+  samples.map(sample => sample.text().into_bytes())
+}
