@@ -1,0 +1,75 @@
+// All the patterns of a history, and the commands that come of filling their gaps.
+import ./command { Command, Usage }
+import ./folding
+import ./pattern { Pattern }
+
+// The most used patterns come first.
+pub type Catalog { pub readonly patterns: List<Pattern> }
+
+// One way in which a combination has been typed. Two of them differ only in their spacing.
+pub data Spelling { text: List<u8>, usage: Usage }
+
+// A pattern with all its gaps filled.
+pub type Finished = new(List<u8>) | used(List<Spelling>)
+
+pub fn Catalog.new(entries: [List<u8>]) -> Catalog {
+  // The patterns hold every command of the history, and nothing else.
+  claim every entry in entries {
+    any holder in result.patterns {
+      any member in holder.commands { member.text == entry }
+    }
+  }
+
+  claim every holder in result.patterns {
+    every member in holder.commands { entries.has(member.text) }
+  }
+
+  Catalog { patterns: folding.fold(command.all_distinct(entries)) }
+}
+
+// Fills the gaps. The whole history is searched for the result, since two patterns can overlap.
+pub fn Catalog.finish(self, chosen: Pattern, values: [List<u8>]) -> Finished {
+  require values.size == chosen.gaps.size
+
+  // It's new exactly when no command has those words.
+  claim (result is :new(_)) == every holder in @patterns {
+    every member in holder.commands { not member.has_words(chosen.fill(values)) }
+  }
+
+  // What isn't called new is a command of the history, byte for byte.
+  claim if result is :used(spellings) {
+    every spelling in spellings {
+      any holder in @patterns {
+        any member in holder.commands { member.text == spelling.text }
+      }
+    }
+  }
+
+  // A command's own values rebuild it.
+  claim every member in chosen.commands {
+    if @patterns.has(chosen) and values == chosen.values_of(member) {
+      result is :used(spellings) and any spelling in spellings { spelling.text == member.text }
+    }
+  }
+
+  texts = chosen.fill(values)
+  var found = @commands_with(texts)
+  if found.is_empty() { return :new(chosen.model().respell(texts)) }
+
+  found.sort_by(member => (member.shape != chosen.model().shape, member.usage.order()))
+  :used(found.map(member => Spelling { text: member.respell(texts), usage: member.usage }))
+}
+
+fn Catalog.commands_with(self, texts: [List<u8>]) -> List<Command> {
+  claim every holder in @patterns {
+    every member in holder.commands {
+      if member.has_words(texts) { result.has(member) }
+    }
+  }
+
+  claim every member in result {
+    member.has_words(texts) and any holder in @patterns { holder.commands.has(member) }
+  }
+
+  @patterns.flat_map(holder => holder.commands.filter(member => member.has_words(texts)))
+}

@@ -1,0 +1,53 @@
+import ./samples { Sample }
+import ./words
+
+fn texts_of(line: [u8]) -> List<List<u8>> { words.split(line).words.map(word => word.text) }
+
+// Finishes the most used pattern, and shows the result with its label.
+fn finished(history: [Str], values: [Str]) -> List<Text> {
+  catalog = Catalog.new(samples.entries(history))
+  match catalog.finish(catalog.patterns[0], samples.entries(values)) {
+    :new(text) => ["new: {text.utf8_lossy()}"]
+    :used(spellings) => spellings.map(one => "{one.usage.count}: {one.text.utf8_lossy()}")
+  }
+}
+
+test "a combination is new unless it was used, and keeps its quotes either way" {
+  history = [`scp 'a b' web:`, `scp "c's" db:`, `scp 'a b' web:`]
+  expect finished(history, [`'a b'`, "web:"]) == [`2: scp 'a b' web:`]
+  expect finished(history, [`"c's"`, "web:"]) == [`new: scp "c's" web:`]
+}
+
+test "each spacing that was used is offered, with the pattern's own and the commonest first" {
+  expect finished(["ls  a", "ls a ", "ls a ", "ls b"], ["a"]) == ["2: ls a ", "1: ls  a"]
+  history = ["ls a | wc", "ls a | wc", "ls a|wc", "ls b|wc", "ls c|wc"]
+  expect finished(history, ["a"]) == ["1: ls a|wc", "2: ls a | wc"]
+}
+
+test "a combination that was used in another pattern isn't new" {
+  history = ["cp a x|wc", "cp b y|wc", "cp a y | wc"]
+  expect finished(history, ["a", "y"]) == ["1: cp a y | wc"]
+}
+
+test "any mix of values keeps its words, and is new just if the history lacks them" (
+  lines: List<Sample>,
+  picks: [u8; 5],
+) {
+  history = samples.generated(lines)
+  catalog = Catalog.new(history)
+  for chosen in catalog.patterns {
+    values = List.filled_by(chosen.gaps.size, gap => {
+      chosen.values_of(chosen.commands[picks[gap] % chosen.commands.size])[gap]
+    })
+
+    texts = chosen.fill(values)
+    uses = history.filter(line => texts_of(line) == texts)
+    match catalog.finish(chosen, values) {
+      :new(line) => expect uses.is_empty() and texts_of(line) == texts
+      :used(spellings) => {
+        expect Set.of(spellings.map(one => one.text)) == Set.of(uses)
+        expect spellings.sum(one => one.usage.count) == uses.size
+      }
+    }
+  }
+}
