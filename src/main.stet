@@ -6,7 +6,8 @@ import io
 import screen_io { ScreenIo }
 import terminal
 import extra/term_ui as ui
-import ./app { App }
+import ./app { Answer, App }
+import ./catalog { Catalog }
 import ./history
 import ./view
 
@@ -26,18 +27,33 @@ const exit_trouble: u8 = 2
 const exit_interrupted: u8 = 130  // as a shell reports Ctrl-C
 
 // The screen is drawn on the terminal even if the output is captured, as in `x=$(histpick)`.
-fn run_on_screen(edit app: App, commands: [List<u8>]) -> ui.Ending {
+fn run_on_screen(edit app: App) -> ui.Ending {
   (ending, received) = terminal.take_over_output(() => {
     terminal.full_screen(time_to_stop, screen => with ScreenIo = screen.io() {
-      ui.run_without_undo((edit provider) => with ui.View = edit provider {
-        view.show(edit app, commands)
-      })
+      ui.run_without_undo(
+        ui.Options { uses_mouse: false },
+        (edit provider) => with ui.View = edit provider { view.show(edit app) },
+      )
     })
   })
 
   // If a signal stopped the program, it exits by that signal once main has returned.
   if received is some(signal) { Signals.exit_with_signal(signal) }
   ending
+}
+
+// The label is repeated here, since the screen is gone by now, and keys that were typed ahead may
+// have rushed past it.
+fn print(answer: Answer) {
+  claim before io.write_stdout(_) {
+    if answer.is_new { Log.line called }
+  }
+
+  if answer.is_new {
+    Log.line("histpick: NEW: you have never used this combination")
+  }
+
+  io.write_stdout(concat([answer.text, "\n"]))
 }
 
 fn main() -> u8 {
@@ -51,14 +67,14 @@ fn main() -> u8 {
     return io.report(exit_trouble, "histpick: the history has no commands")
   }
 
-  var app = App.new()
-  ending = run_on_screen(edit app, commands) catch e {
+  var app = App.new(Catalog.new(commands))
+  ending = run_on_screen(edit app) catch e {
     return io.report(exit_trouble, "histpick: can't use the terminal: {e}")
   }
 
   if ending is :interrupted { return exit_interrupted }
-  command = app.chosen else return exit_nothing_chosen
-  io.write_stdout(concat([command, "\n"])) catch e {
+  some(:accepted(answer)) = app.outcome else return exit_nothing_chosen
+  print(answer) catch e {
     return io.report(exit_trouble, "histpick: can't print the command: {e}")
   }
 

@@ -19,15 +19,20 @@ fn pick(file: [u8], keys: [Str]) -> u8 {
   main()
 }
 
-// Returns what was written after the last escape sequence, which is the one that leaves the screen.
+// Returns what was written after the escape sequence that leaves the screen.
 fn printed() -> List<u8> {
   (_, after) = Stdout.out.cut_bytes("\x1b[?1049l")
   after else panic("the screen was never left")
 }
 
 test "the chosen command is printed, and the terminal is put back" {
-  expect pick("echo  'a b'\n", ["\r"]) == 0 and Terminal.mode is :normal
-  expect printed() == "echo  'a b'\n"
+  expect pick("echo  'a b'\n", ["\r", "\r"]) == 0 and Terminal.mode is :normal
+  expect printed() == "echo  'a b'\n" and Log.lines.is_empty()
+}
+
+test "a new combination is labeled outside the screen too, but not in the output" {
+  expect pick("cp a x\ncp b y\n", ["\r\r\x1b[B\r\r"]) == 0 and printed() == "cp b x\n"
+  expect Log.lines == ["histpick: NEW: you have never used this combination"]
 }
 
 test "Esc prints nothing" { expect pick("ls\n", ["\x1b"]) == 1 and printed().is_empty() }

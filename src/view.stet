@@ -1,15 +1,171 @@
 // What the screen shows, and what each key does.
 import extra/term_ui as ui
-import ./app { App }
+import extra/tui { Run, Style }
+import ./app { App, Review, Step }
+import ./command { Command }
+import ./display
+import ./pattern { Pattern }
 
-pub fn show(edit app: App, commands: [List<u8>]) {
-  ui.panel("Commands", () => {
-    app.selected = ui.list("commands", commands.size, app.selected, row => {
-      ui.label(commands[row].utf8_lossy())
-    })
+const muted = Style { dim: true }
+const open_gap = Style { color: :cyan }
+const picked = Style { color: :green, bold: true }
+const current_gap = Style { color: :cyan, bold: true, reverse: true }
+const new_label = Style { color: :yellow, bold: true, reverse: true }
+
+const preview_rows = 7
+
+const uses_column = ui.TableColumn { title: "Uses", width: :fixed(7), align: :right }
+const pattern_columns = [uses_column, ui.TableColumn { title: "Pattern" }]
+
+const value_columns = [
+  uses_column,
+  ui.TableColumn { title: "With picks", width: :fixed(10) },
+  ui.TableColumn { title: "Value" },
+]
+
+// What a key or a widget asks for. It's applied once the screen has been described.
+type Request = select(Size) | accept | go_back | next_spelling
+
+pub fn show(edit app: App) {
+  var requests = List<Request>()
+  ui.component("step {app.steps.size}", () => {
+    if app.review is some(review) {
+      review_screen(review, edit requests)
+    } else if app.pattern() is some(chosen) and app.steps.last() is some(step) {
+      gap_screen(app, chosen, step, edit requests)
+    } else {
+      patterns_screen(app, edit requests)
+    }
+
+    ui.key_help()
   })
 
-  if ui.is_pressed(:enter, help: "print") { app.confirm(commands) }
-  if ui.is_pressed(:escape, help: "quit") or app.chosen is not none { ui.quit() }
-  ui.key_help()
+  for request in requests {
+    match request {
+      :select(row) => app.select(row)
+      :accept => app.accept()
+      :go_back => app.go_back()
+      :next_spelling => app.next_spelling()
+    }
+
+    if app.outcome is not none { return ui.quit() }
+  }
 }
+
+fn patterns_screen(app: App, edit requests: List<Request>) {
+  menu = app.patterns
+  ui.panel(menu.size.with_noun("pattern", "patterns"), () => {
+    selected = ui.table_list(
+      "patterns",
+      pattern_columns,
+      menu.size,
+      menu.selected,
+      (row, column) => {
+        listed = app.catalog.patterns[row]
+        if column == 0 {
+          return ui.label(listed.usage().count.with_commas(), align: :right)
+        }
+
+        ui.styled_text(outline(listed, listed.model(), gap => placeholder(gap)), wraps: false)
+      },
+    )
+    if selected != menu.selected { requests.push(:select(selected)) }
+  })
+
+  if app.pattern() is some(chosen) {
+    example = chosen.model()
+    values = chosen.values_of(example)
+    preview("For example", outline(chosen, example, gap => value_run(values[gap], open_gap)))
+  }
+
+  if ui.is_pressed(:enter, help: "open") { requests.push(:accept) }
+  if ui.is_pressed(:escape, help: "quit") { requests.push(:go_back) }
+}
+
+fn gap_screen(app: App, chosen: Pattern, step: Step, edit requests: List<Request>) {
+  picks = app.picks()
+  earlier_picks = app.steps.size - 1
+  preview("Command", outline(chosen, chosen.model(), gap => {
+    pick = picks.get(gap) else return placeholder(gap)
+    value_run(pick, if gap == earlier_picks { current_gap } else { picked })
+  }))
+
+  menu = step.menu
+  ui.panel("Gap {app.steps.size} of {chosen.gaps.size}", () => {
+    selected = ui.table_list("values", value_columns, menu.size, menu.selected, (row, column) => {
+      choice = step.choices[row]
+      style = if choice.shared_picks == earlier_picks { Style {} } else { muted }
+      match column {
+        0 => ui.label(choice.usage.count.with_commas(), style: style, align: :right)
+        1 => ui.label(company(choice.shared_picks, earlier_picks), style: style)
+        else => ui.label(display.text(choice.value), style: style)
+      }
+    })
+
+    if selected != menu.selected { requests.push(:select(selected)) }
+  })
+
+  if ui.is_pressed(:enter, help: "pick") { requests.push(:accept) }
+  if ui.is_pressed(:escape, help: "back") { requests.push(:go_back) }
+}
+
+// Says how many of the earlier picks a value has accompanied.
+fn company(shared_picks: Int, picks: Int) -> Text {
+  if picks == 0 { return "" }
+  if shared_picks == picks {
+    "all"
+  } else if shared_picks == 0 {
+    "none"
+  } else {
+    "{shared_picks} of {picks}"
+  }
+}
+
+// The label comes first, so that no command is long enough to push it off the screen.
+fn review_screen(review: Review, edit requests: List<Request>) {
+  var shown = display.text(review.answer().text)
+  match review.finished {
+    :new(_) => ui.label(" NEW: you have never used this combination ", style: new_label)
+    :used(spellings) => {
+      uses = spellings.sum(spelling => spelling.usage.count)
+      ui.label(" Used {uses.with_noun("time", "times")} before", style: picked)
+      if spellings.size > 1 {
+        ui.label(
+          " Spacing {review.spelling + 1} of {spellings.size}, with · for a space",
+          style: muted,
+        )
+        shown = shown.replace(" ", "·")
+        if ui.is_pressed(:right, help: "next spacing") { requests.push(:next_spelling) }
+      }
+    }
+  }
+
+  ui.panel("Command", () => ui.scroll("command", () => ui.text(shown.replace("↵", "↵\n"))))
+  if ui.is_pressed(:enter, help: "print") { requests.push(:accept) }
+  if ui.is_pressed(:escape, help: "back") { requests.push(:go_back) }
+}
+
+fn preview(title: Str, take runs: List<Run>) {
+  ui.panel(title, height: :at_most(preview_rows), () => ui.styled_text(runs))
+}
+
+// Draws one of the pattern's commands, with whatever `in_gap` returns in each gap.
+fn outline(chosen: Pattern, member: Command, in_gap: fn(Size) -> Run) -> List<Run> {
+  var runs = List<Run>()
+  for position, word in member.words {
+    runs.push(Run { text: display.text(word.space) })
+    runs.push(
+      if chosen.gaps.find(position) is some(gap) {
+        in_gap(gap)
+      } else {
+        value_run(word.text, Style {})
+      }
+    )
+  }
+
+  runs
+}
+
+fn placeholder(gap: Size) -> Run { Run { text: "‹{gap + 1}›", style: open_gap } }
+
+fn value_run(value: [u8], style: Style) -> Run { Run { text: display.text(value), style } }

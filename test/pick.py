@@ -9,5 +9,5 @@ with open("history", "wb") as file:
 
 picker = Picker("history")
 picker.press(b"", until=b"touch")
-assert picker.finish(b"\r") == (0, b"touch  'caf\xe9 1'\n", b"")
+assert picker.finish(b"\r\r") == (0, b"touch  'caf\xe9 1'\n", b"")
 assert os.listdir(b".") == [b"history"], "the command was run"

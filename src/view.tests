@@ -1,0 +1,120 @@
+// A Session runs the view with no terminal.
+import ./app { Answer }
+import ./catalog { Catalog }
+import ./samples
+
+const down = "\x1b[B"
+const right = "\x1b[C"
+const escape = "\x1b"
+
+const history: List<Str> = [
+  "scp app.tgz web1:/srv",
+  "scp app.tgz web1:/srv",
+  "scp app.tgz web2:/srv",
+  "scp 'My Notes.txt' backup:/home",
+  "uptime",
+  "uptime  ",
+  "ls",
+]
+
+type Player { app: App, session: ui.Session }
+
+fn Player.new(lines: [Str], size: (Int, Int) = (70, 16)) -> Player {
+  Player { app: App.new(Catalog.new(samples.entries(lines))), session: ui.Session.new(size) }
+}
+
+fn Player.render(edit self) -> tui.Frame {
+  @session.render((edit provider) => with ui.View = edit provider { show(edit @app) })
+}
+
+// Returns the screen's text with each run of spaces as one, so that a test needn't count columns.
+fn Player.press(edit self, keys: Str) -> Text {
+  @session.send_keys(keys)
+  @render().text().lines().map(line => line.words().list().join(" ")).join("\n")
+}
+
+fn Player.has_accepted(self, text: Str, is_new: Bool) -> Bool {
+  @session.has_quit() and @app.outcome == :accepted(Answer { text: text.bytes, is_new })
+}
+
+test "the patterns are listed with their uses, and an example of the selected one" {
+  var player = Player.new(history)
+  screen = player.press("")
+  expect screen.contains("3 patterns") and screen.contains("4 scp ‹1› ‹2›")
+  expect screen.contains("scp app.tgz web1:/srv")
+}
+
+test "the command is shown as it's put together, and its companions come first" {
+  var player = Player.new(history)
+  expect player.press("\r").contains("scp app.tgz ‹2›")
+  expect player.press(down).contains("scp 'My Notes.txt' ‹2›")
+  screen = player.press("\r")
+  expect screen.contains("Gap 2 of 2") and screen.contains("scp 'My Notes.txt' backup:/home")
+  expect screen.contains("1 all backup:/home") and screen.contains("2 none web1:/srv")
+}
+
+test "a used command is reviewed, and then accepted" {
+  var player = Player.new(history)
+  screen = player.press("\r\r\r")
+  expect screen.contains("Used 2 times before") and not screen.contains("NEW")
+  expect player.app.outcome is none
+  _ = player.press("\r")
+  expect player.has_accepted("scp app.tgz web1:/srv", is_new: false)
+}
+
+test "a new combination is labeled before it's accepted" {
+  var player = Player.new(history)
+  expect player.press("\r{down}\r{down}\r").contains("NEW") and player.app.outcome is none
+  _ = player.press("\r")
+  expect player.has_accepted("scp 'My Notes.txt' web1:/srv", is_new: true)
+}
+
+test "a long command doesn't hide the label, even on a small screen" {
+  long = "z".repeat(2000)
+  var player = Player.new(["cp {long} a 1", "cp {long} b 2"], (20, 5))
+  expect player.press("\r\r{down}\r").contains("NEW")
+}
+
+test "each spacing of a command can be chosen" {
+  var player = Player.new(history)
+  expect player.press("{down}\r").contains("uptime··")
+  expect player.press(right).contains("Spacing 2 of 2")
+  _ = player.press("\r")
+  expect player.has_accepted("uptime", is_new: false)
+}
+
+test "Esc goes back a step at a time, and a changed pick changes the order" {
+  var player = Player.new(history)
+  _ = player.press("\r{down}\r{down}\r")
+  expect player.press(escape).contains("scp 'My Notes.txt' web1:/srv")
+  expect player.press(escape).contains("scp 'My Notes.txt' ‹2›")
+  expect player.press("\x1b[A\r").contains("2 all web1:/srv")
+  for _ in 0..2 { _ = player.press(escape) }
+  expect player.app.outcome is none
+  _ = player.press(escape)
+  expect player.session.has_quit() and player.app.outcome == :abandoned
+}
+
+test "whatever keys are pressed, what's accepted was shown, with the right label" (
+  choices: List<u8>,
+) {
+  var player = Player.new(history), screen = player.press("")
+  for choice in choices.first_items(40) {
+    events = player.session.active_events()
+    player.session.send_event(events[choice % events.size])
+    next_screen = player.press("")
+    if player.app.outcome is some(:accepted(answer)) {
+      text = answer.text.utf8_lossy()
+      expect screen.contains(text.trim()) and answer.is_new == screen.contains("NEW")
+      expect answer.is_new == not history.has(text)
+    }
+
+    if player.session.has_quit() { return }
+    screen = next_screen
+  }
+}
+
+test "a screen of any size can be drawn" (columns: u8, rows: u8) {
+  var player = Player.new(history, (Int(columns), Int(rows)))
+  for keys in ["", "\r", "\r", "\r"] { _ = player.press(keys) }
+}
