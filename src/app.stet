@@ -1,8 +1,10 @@
 // What the user has chosen so far. This module knows nothing about the screen.
 //
 // She opens a pattern, takes a step for each of its gaps, and reviews the result. A menu keeps its
-// selection while she's further on, so the selections are her picks, and going back loses nothing.
+// filter and selection while she's further on, so the selections are her picks, and going back
+// finds them as she left them.
 import ./catalog { Catalog, Finished }
+import ./display
 import ./menu { Menu }
 import ./pattern { Pattern }
 import ./ranking { Choice }
@@ -25,7 +27,10 @@ pub type App {
 }
 
 pub fn App.new(take catalog: Catalog) -> App {
-  patterns = Menu.new(catalog.patterns.size)
+  // A pattern is found by any of its commands, so the filter can name a value in a gap.
+  patterns = Menu.new(
+    catalog.patterns.map(listed => listed.commands.map(member => display.text(member.text)))
+  )
   App { catalog, patterns }
 }
 
@@ -43,12 +48,14 @@ fn App.active_menu(self) -> edit Menu {
   if @steps.is_empty() { @patterns } else { @steps[@steps.size - 1].menu }
 }
 
-pub fn App.pattern(self) -> read Pattern? { @catalog.patterns[try @patterns.current()] }
+pub fn App.pattern(self) -> read Pattern? { @catalog.patterns[try @patterns.current()?.item] }
 
 // The selected value of each step. The last is left out if its menu is empty.
 pub fn App.picks(self) -> List<List<u8>> {
-  @steps.filter_map(step => step.choices[try step.menu.current()].value)
+  @steps.filter_map(step => step.choices[try step.menu.current()?.item].value)
 }
+
+pub fn App.set_filter(edit self, filter: Str) { @active_menu().set_filter(filter) }
 
 pub fn App.select(edit self, row: Size) { @active_menu().select(row) }
 
@@ -70,7 +77,7 @@ pub fn App.accept(edit self) {
     @review = Review { finished: @catalog.finish(chosen, picks) }
   } else {
     choices = ranking.choices(chosen, picks)
-    menu = Menu.new(choices.size)
+    menu = Menu.new(choices.map(choice => [display.text(choice.value)]))
     @steps.push(Step { choices, menu })
   }
 }

@@ -1,12 +1,39 @@
-// A list of numbered items, of which one is selected.
+// A list of numbered items that can be filtered, and of which one is selected.
+import unicode
 
-pub type Menu { pub readonly size: Size, pub readonly selected: Size = 0 }
+// An item that passes the filter, and the first of its texts that does.
+pub data Row { item: Size, matched_text: Size }
 
-pub fn Menu.new(size: Size) -> Menu { Menu { size } }
+pub type Menu {
+  // The texts that each item can be found by, with their case folded.
+  texts: List<List<Text>>,
+  pub readonly filter: Text = "",
+  pub readonly rows: List<Row> = [],
+  pub readonly selected: Size = 0,
+}
+
+pub fn Menu.new(items: [List<Text>]) -> Menu {
+  var menu = Menu { texts: items.map(texts => texts.map(text => unicode.fold_simple(text))) }
+  menu.set_filter("")
+  menu
+}
+
+pub fn Menu.item_count(self) -> Size { @texts.size }
+
+// Keeps, in their order, the items that have a text with every word of the filter in it.
+pub fn Menu.set_filter(edit self, filter: Str) {
+  folded = unicode.fold_simple(filter)
+  terms = folded.words().list()
+  @filter = filter
+  @selected = 0
+  @rows.clear()
+  for item, texts in @texts {
+    matched_text = texts.find_where(text => terms.all(term => text.contains(term))) else continue
+    @rows.push(Row { item, matched_text })
+  }
+}
 
 pub fn Menu.select(edit self, row: Size) { @selected = row }
 
-// Returns the selected item, or none if there's nothing to select.
-pub fn Menu.current(self) -> Size? {
-  if @selected < @size { @selected } else { none }
-}
+// Returns the selected row, or none if nothing passes the filter.
+pub fn Menu.current(self) -> Row? { @rows.get(@selected) }

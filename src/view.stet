@@ -4,6 +4,7 @@ import extra/tui { Run, Style }
 import ./app { App, Review, Step }
 import ./command { Command }
 import ./display
+import ./menu { Menu }
 import ./pattern { Pattern }
 
 const muted = Style { dim: true }
@@ -17,14 +18,11 @@ const preview_rows = 7
 const uses_column = ui.TableColumn { title: "Uses", width: :fixed(7), align: :right }
 const pattern_columns = [uses_column, ui.TableColumn { title: "Pattern" }]
 
-const value_columns = [
-  uses_column,
-  ui.TableColumn { title: "With picks", width: :fixed(10) },
-  ui.TableColumn { title: "Value" },
-]
+const value_column = ui.TableColumn { title: "Value" }
+const company_column = ui.TableColumn { title: "With picks", width: :fixed(10) }
 
 // What a key or a widget asks for. It's applied once the screen has been described.
-type Request = select(Size) | accept | go_back | next_spelling
+type Request = filter(Text) | select(Size) | accept | go_back | next_spelling
 
 pub fn show(edit app: App) {
   var requests = List<Request>()
@@ -36,12 +34,12 @@ pub fn show(edit app: App) {
     } else {
       patterns_screen(app, edit requests)
     }
-
-    ui.key_help()
   })
 
+  if ui.is_pressed(:escape) { requests.push(:go_back) }
   for request in requests {
     match request {
+      :filter(text) => app.set_filter(text)
       :select(row) => app.select(row)
       :accept => app.accept()
       :go_back => app.go_back()
@@ -53,33 +51,23 @@ pub fn show(edit app: App) {
 }
 
 fn patterns_screen(app: App, edit requests: List<Request>) {
-  menu = app.patterns
-  ui.panel(menu.size.with_noun("pattern", "patterns"), () => {
-    selected = ui.table_list(
-      "patterns",
-      pattern_columns,
-      menu.size,
-      menu.selected,
-      (row, column) => {
-        listed = app.catalog.patterns[row]
-        if column == 0 {
-          return ui.label(listed.usage().count.with_commas(), align: :right)
-        }
+  menu_panel("Patterns", app.patterns, pattern_columns, edit requests, (item, column) => {
+    listed = app.catalog.patterns[item]
+    if column == 0 {
+      return ui.label(listed.usage().count.with_commas(), align: :right)
+    }
 
-        ui.styled_text(outline(listed, listed.model(), gap => placeholder(gap)), wraps: false)
-      },
-    )
-    if selected != menu.selected { requests.push(:select(selected)) }
+    ui.styled_text(outline(listed, listed.model(), gap => placeholder(gap)), wraps: false)
   })
 
-  if app.pattern() is some(chosen) {
-    example = chosen.model()
+  if app.patterns.current() is some(row) {
+    chosen = app.catalog.patterns[row.item]
+    example = chosen.commands[row.matched_text]
     values = chosen.values_of(example)
     preview("For example", outline(chosen, example, gap => value_run(values[gap], open_gap)))
   }
 
-  if ui.is_pressed(:enter, help: "open") { requests.push(:accept) }
-  if ui.is_pressed(:escape, help: "quit") { requests.push(:go_back) }
+  ui.label(" ↑↓ move   Enter open   Esc quit", style: muted)
 }
 
 fn gap_screen(app: App, chosen: Pattern, step: Step, edit requests: List<Request>) {
@@ -90,28 +78,28 @@ fn gap_screen(app: App, chosen: Pattern, step: Step, edit requests: List<Request
     value_run(pick, if gap == earlier_picks { current_gap } else { picked })
   }))
 
-  menu = step.menu
-  ui.panel("Gap {app.steps.size} of {chosen.gaps.size}", () => {
-    selected = ui.table_list("values", value_columns, menu.size, menu.selected, (row, column) => {
-      choice = step.choices[row]
-      style = if choice.shared_picks == earlier_picks { Style {} } else { muted }
-      match column {
-        0 => ui.label(choice.usage.count.with_commas(), style: style, align: :right)
-        1 => ui.label(company(choice.shared_picks, earlier_picks), style: style)
-        else => ui.label(display.text(choice.value), style: style)
-      }
-    })
+  title = "Values for gap {app.steps.size} of {chosen.gaps.size}"
+  columns: List<ui.TableColumn> = if earlier_picks == 0 {
+    [uses_column, value_column]
+  } else {
+    [uses_column, company_column, value_column]
+  }
 
-    if selected != menu.selected { requests.push(:select(selected)) }
+  menu_panel(title, step.menu, columns, edit requests, (item, column) => {
+    choice = step.choices[item]
+    style = if choice.shared_picks == earlier_picks { Style {} } else { muted }
+    match column {
+      0 => ui.label(choice.usage.count.with_commas(), style: style, align: :right)
+      1 if earlier_picks > 0 => ui.label(company(choice.shared_picks, earlier_picks), style: style)
+      else => ui.label(display.text(choice.value), style: style)
+    }
   })
 
-  if ui.is_pressed(:enter, help: "pick") { requests.push(:accept) }
-  if ui.is_pressed(:escape, help: "back") { requests.push(:go_back) }
+  ui.label(" ↑↓ move   Enter pick   Esc back", style: muted)
 }
 
 // Says how many of the earlier picks a value has accompanied.
 fn company(shared_picks: Int, picks: Int) -> Text {
-  if picks == 0 { return "" }
   if shared_picks == picks {
     "all"
   } else if shared_picks == 0 {
@@ -131,18 +119,52 @@ fn review_screen(review: Review, edit requests: List<Request>) {
       ui.label(" Used {uses.with_noun("time", "times")} before", style: picked)
       if spellings.size > 1 {
         ui.label(
-          " Spacing {review.spelling + 1} of {spellings.size}, with · for a space",
+          " Spacing {review.spelling + 1} of {spellings.size}, with · for a space. Press → for the next.",
           style: muted,
         )
         shown = shown.replace(" ", "·")
-        if ui.is_pressed(:right, help: "next spacing") { requests.push(:next_spelling) }
+        if ui.is_pressed(:right) { requests.push(:next_spelling) }
       }
     }
   }
 
   ui.panel("Command", () => ui.scroll("command", () => ui.text(shown.replace("↵", "↵\n"))))
-  if ui.is_pressed(:enter, help: "print") { requests.push(:accept) }
-  if ui.is_pressed(:escape, help: "back") { requests.push(:go_back) }
+  ui.label(" Enter print   Esc back", style: muted)
+  if ui.is_pressed(:enter) { requests.push(:accept) }
+}
+
+// Letters go to the filter and the arrows to the table. `cell` draws an item's column.
+fn menu_panel(
+  title: Str,
+  menu: Menu,
+  columns: [ui.TableColumn],
+  edit requests: List<Request>,
+  cell: fn(Size, Size),
+) {
+  ui.panel(title, height: :fill, () => {
+    var filter = menu.filter
+    ui.row(gap: 1, () => {
+      ui.label("Filter:", style: muted)
+      if ui.text_input("filter", edit filter, placeholder: "type to search") {
+        requests.push(:accept)
+      }
+
+      ui.label("{menu.rows.size.with_commas()} of {menu.item_count().with_commas()}", style: muted)
+    })
+
+    if filter != menu.filter { requests.push(:filter(filter)) }
+
+    if menu.rows.is_empty() { return ui.label("Nothing matches.") }
+    selected = ui.table_list(
+      "menu",
+      columns,
+      menu.rows.size,
+      menu.selected,
+      takes_focus: false,
+      (row, column) => cell(menu.rows[row].item, column),
+    )
+    if selected != menu.selected { requests.push(:select(selected)) }
+  })
 }
 
 fn preview(title: Str, take runs: List<Run>) {

@@ -40,7 +40,7 @@ fn Player.has_accepted(self, text: Str, is_new: Bool) -> Bool {
 test "the patterns are listed with their uses, and an example of the selected one" {
   var player = Player.new(history)
   screen = player.press("")
-  expect screen.contains("3 patterns") and screen.contains("4 scp ‹1› ‹2›")
+  expect screen.contains("3 of 3") and screen.contains("4 scp ‹1› ‹2›")
   expect screen.contains("scp app.tgz web1:/srv")
 }
 
@@ -49,7 +49,7 @@ test "the command is shown as it's put together, and its companions come first" 
   expect player.press("\r").contains("scp app.tgz ‹2›")
   expect player.press(down).contains("scp 'My Notes.txt' ‹2›")
   screen = player.press("\r")
-  expect screen.contains("Gap 2 of 2") and screen.contains("scp 'My Notes.txt' backup:/home")
+  expect screen.contains("gap 2 of 2") and screen.contains("scp 'My Notes.txt' backup:/home")
   expect screen.contains("1 all backup:/home") and screen.contains("2 none web1:/srv")
 }
 
@@ -67,6 +67,31 @@ test "a new combination is labeled before it's accepted" {
   expect player.press("\r{down}\r{down}\r").contains("NEW") and player.app.outcome is none
   _ = player.press("\r")
   expect player.has_accepted("scp 'My Notes.txt' web1:/srv", is_new: true)
+}
+
+test "the filter finds a pattern by a value in a gap, and shows that example" {
+  var player = Player.new(history)
+  screen = player.press("notes")
+  expect screen.contains("1 of 3")
+    and screen.contains("scp ‹1› ‹2›")
+    and not screen.contains("uptime")
+  expect screen.contains("scp 'My Notes.txt' backup:/home")
+}
+
+test "each gap has a filter of its own, which is still there after going back" {
+  var player = Player.new(history)
+  expect player.press("scp\rmy\rweb").contains("2 of 3")
+  expect player.press(escape).contains("Filter: my")
+  _ = player.press("\rweb2\r\r")
+  expect player.has_accepted("scp 'My Notes.txt' web2:/srv", is_new: true)
+}
+
+test "Enter does nothing while nothing matches" {
+  var player = Player.new(history)
+  expect player.press("?\r").contains("Nothing matches") and player.app.steps.is_empty()
+  screen = player.press("\x7f\r?\r")
+  expect screen.contains("Nothing matches") and screen.contains("scp ‹1› ‹2›")
+  expect player.app.steps.size == 1
 }
 
 test "a long command doesn't hide the label, even on a small screen" {
@@ -101,6 +126,7 @@ test "whatever keys are pressed, what's accepted was shown, with the right label
   var player = Player.new(history), screen = player.press("")
   for choice in choices.first_items(40) {
     events = player.session.active_events()
+      + [:key(:char('b'), :plain), :key(:char('2'), :plain), :key(:backspace, :plain)]
     player.session.send_event(events[choice % events.size])
     next_screen = player.press("")
     if player.app.outcome is some(:accepted(answer)) {
