@@ -11,3 +11,8 @@
 3. A combination that I've never used is labeled as new before it's printed, and one that I have used isn't.
 4. A gap offers every value that I've used there and no other, and those that went with my earlier picks come first.
 5. The command is only printed. Nothing is run, my history isn't changed, and if I back out nothing is printed.
+
+## Other rules
+- The history is taken to be zsh's if the file's name has "zsh" in it, or is .zhistory or .histfile, or if its first line has a zsh time. Otherwise it's bash's.
+- In bash's history a line is a command, unless it follows a timestamp and looks unfinished. Then the command runs up to the next timestamp.
+- Blank lines, timestamps and, in bash's history, a CR at the end of a line aren't part of any command.

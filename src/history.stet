@@ -1,11 +1,103 @@
 // Reads the commands out of a history file. They stay bytes, since a file name needn't be UTF-8.
+import ./roles
+import ./words
+
+// The shell that wrote the file. Plain lines are read as bash's.
+pub type Shell = bash | zsh
+
+// zsh writes some bytes as this one, followed by the byte with one bit flipped.
+const zsh_meta: u8 = 0x83
 
 // Returns the commands, oldest first.
-pub fn parse(file: [u8]) -> List<List<u8>> {
-  var commands = List<List<u8>>()
-  for line in file.split('\n') {
-    if not line.trim().is_empty() { commands.push(line.strip_suffix("\r") else line) }
+pub fn parse(file: [u8], shell: Shell) -> List<List<u8>> {
+  lines = file.split('\n').list()
+  var commands = match shell {
+    :bash => bash_commands(lines.map(line => line.strip_suffix("\r") else line))
+    :zsh => zsh_commands(lines)
+  }
+
+  commands.retain(command => not words.is_blank(command.trim_start()))
+  commands
+}
+
+// zsh only marks its files if it's set to save times, so the file's name is a clue too.
+pub fn guess_shell(path: Str, file: [u8]) -> Shell {
+  name = path.cut_last('/').1 else path
+  is_zsh = name.contains("zsh")
+    or name is ".zhistory" | ".histfile"
+    or after_zsh_time(file.cut('\n').0) is not none
+  if is_zsh { :zsh } else { :bash }
+}
+
+// Only its timestamps show where one of bash's longer commands ends. But a session that saves none
+// adds its lines after another's last timestamp, so lines are only joined if the first needs more.
+fn bash_commands(lines: [[u8]]) -> List<List<u8>> {
+  var commands = List<List<u8>>(), at = 0
+  while at < lines.size {
+    var end = at + 1
+    if not is_bash_time(lines[at]) {
+      if at > 0 and is_bash_time(lines[at - 1]) and may_continue(lines[at]) {
+        while end < lines.size and not is_bash_time(lines[end]) { end += 1 }
+        while end > at + 1 and lines[end - 1].is_empty() { end -= 1 }
+      }
+
+      commands.push(lines[at..end].join("\n"))
+    }
+
+    at = end
   }
 
   commands
 }
+
+fn is_bash_time(line: [u8]) -> Bool { line.strip_prefix("#") is some(time) and is_number(time) }
+
+// Whether the line opens a quote, a block or a here-document, or ends in mid-pipeline.
+fn may_continue(line: [u8]) -> Bool {
+  parts = words.split(line).words
+  last = parts.last() else return false
+  last.kind == :unclosed
+    or last.text.utf8() is some("|" | "||" | "&&" | "(" | "\{" | "do" | "then")
+    or parts[0].text.utf8() is some("for" | "while" | "until" | "if" | "case" | "function" | "\{")
+    or parts.any(word => roles.starts_here_document(word))
+}
+
+// zsh writes a backslash before each line break within a command.
+fn zsh_commands(lines: [[u8]]) -> List<List<u8>> {
+  var commands = List<List<u8>>(), entry = List<u8>()
+  for at, line in lines {
+    if line.strip_suffix("\\") is some(start) and at + 1 < lines.size {
+      entry.extend(start)
+      entry.push('\n')
+    } else {
+      entry.extend(line)
+      commands.push(zsh_command(entry))
+      entry.clear()
+    }
+  }
+
+  commands
+}
+
+// Undoes what zsh adds: a time, a backslash that keeps a colon from looking like a time, and a
+// space that keeps a last backslash from looking like a line break.
+fn zsh_command(entry: [u8]) -> List<u8> {
+  escaped = after_zsh_time(entry) else if entry.starts_with(`\:`) { entry[1..] } else { entry }
+  var command = List<u8>(), follows_meta = false
+  for byte in escaped {
+    if follows_meta { command.push(byte ^ 0x20) } else if byte != zsh_meta { command.push(byte) }
+    follows_meta = byte == zsh_meta and not follows_meta
+  }
+
+  if command.ends_with(" ") and command.trim_end().ends_with("\\") { _ = command.pop() }
+  command
+}
+
+// Returns what follows a prefix such as ": 1700000000:0;".
+fn after_zsh_time(entry: [u8]) -> [u8]? {
+  (prefix, command) = (try entry.strip_prefix(": ")).cut(';')
+  (start, duration) = prefix.cut(':')
+  if is_number(start) and is_number(try duration) { command } else { none }
+}
+
+fn is_number(text: [u8]) -> Bool { not text.is_empty() and text.all(byte => byte.is_digit()) }

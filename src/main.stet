@@ -15,9 +15,12 @@ import ./view
 claim never uses programs
 
 // Picks a command from your shell history, and prints it without running it.
-data Options { file: cli.File }
+data Options {
+  file: cli.File,
+  shell: history.Shell?,  // the shell that wrote the history, if the guess is wrong
+}
 
-Options is cli.Cli { file as "FILE" }
+Options is cli.Cli { file as "FILE", shell as "--shell" }
 
 // How long the program has to finish after a signal such as SIGTERM.
 const time_to_stop = 5s
@@ -62,7 +65,8 @@ fn main() -> u8 {
     return io.report(exit_trouble, "histpick: can't read the history: {e}")
   }
 
-  commands = history.parse(file)
+  shell = options.shell else history.guess_shell(options.file.text(), file)
+  commands = history.parse(file, shell)
   if commands.is_empty() {
     return io.report(exit_trouble, "histpick: the history has no commands")
   }

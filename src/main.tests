@@ -35,6 +35,11 @@ test "a new combination is labeled outside the screen too, but not in the output
   expect Log.lines == ["histpick: NEW: you have never used this combination"]
 }
 
+test "--shell overrules the guess" {
+  Env.arguments = ["--shell", "zsh", "history"]
+  expect pick("echo 'a\\\nb'\n", ["\r\r"]) == 0 and printed() == "echo 'a\nb'\n"
+}
+
 test "Esc prints nothing" { expect pick("ls\n", ["\x1b"]) == 1 and printed().is_empty() }
 
 test "Ctrl-C prints nothing" {

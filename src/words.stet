@@ -50,6 +50,8 @@ pub fn split(line: [u8]) -> Line {
   }
 }
 
+pub fn is_blank(line: [u8]) -> Bool { skip_space(line, 0) == line.size }
+
 // A backslash before a line break continues the line, so it counts as space.
 fn skip_space(line: [u8], from: Size) -> Size {
   require from <= line.size
