@@ -1,9 +1,10 @@
-// histpick FILE
+// histpick [FILE]
 //
 // Lets the user put together a command from her shell history, and prints it.
 import cli
 import io
 import screen_io { ScreenIo }
+import settings
 import terminal
 import extra/term_ui as ui
 import ./app { Answer, App }
@@ -16,7 +17,7 @@ claim never uses programs
 
 // Picks a command from your shell history, and prints it without running it.
 data Options {
-  file: cli.File,
+  file: cli.File?,        // the history, if it isn't $HISTFILE or your shell's usual file
   shell: history.Shell?,  // the shell that wrote the history, if the guess is wrong
 }
 
@@ -28,6 +29,24 @@ const time_to_stop = 5s
 const exit_nothing_chosen: u8 = 1
 const exit_trouble: u8 = 2
 const exit_interrupted: u8 = 130  // as a shell reports Ctrl-C
+
+// Shells don't usually export HISTFILE, so the login shell's usual file is the fallback.
+fn default_file() -> Path {
+  uses_zsh = Env.get("SHELL") is some(shell) and shell.ends_with("zsh")
+  usual = if uses_zsh {
+    settings.path("HOME/.zsh_history")
+  } else {
+    settings.path("HOME/.bash_history")
+  }
+
+  settings.path("HISTFILE") else usual else fail settings.invalid("HOME", "it isn't set")
+}
+
+fn read_history(options: Options) -> List<List<u8>> {
+  path = options.file?.path() else default_file()
+  file = io.read(path)
+  history.parse(file, options.shell else history.guess_shell(path.display(), file))
+}
 
 // The screen is drawn on the terminal even if the output is captured, as in `x=$(histpick)`.
 fn run_on_screen(edit app: App) -> ui.Ending {
@@ -61,12 +80,10 @@ fn print(answer: Answer) {
 
 fn main() -> u8 {
   options = cli.read<Options>("histpick") catch e { return cli.report(e) }
-  file = io.read(options.file.path()) catch e {
+  commands = read_history(options) catch e {
     return io.report(exit_trouble, "histpick: can't read the history: {e}")
   }
 
-  shell = options.shell else history.guess_shell(options.file.text(), file)
-  commands = history.parse(file, shell)
   if commands.is_empty() {
     return io.report(exit_trouble, "histpick: the history has no commands")
   }

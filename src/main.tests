@@ -35,6 +35,26 @@ test "a new combination is labeled outside the screen too, but not in the output
   expect Log.lines == ["histpick: NEW: you have never used this combination"]
 }
 
+test "with no FILE it reads HISTFILE, or else the login shell's usual file" {
+  (variable, value, expected) = each(
+    ("HISTFILE", "/logs/mine", "named\n"),
+    ("SHELL", "/bin/zsh", "zsh\n"),
+    ("SHELL", "/bin/bash", "bash\n"),
+  )
+  Env.arguments = []
+  Env.vars["HOME"] = "/home/ann"
+  Env.vars[variable] = value
+  Fs.files["/logs/mine"] = "named".bytes
+  Fs.files["/home/ann/.zsh_history"] = "zsh".bytes
+  Fs.files["/home/ann/.bash_history"] = "bash".bytes
+  expect pick("", ["\r\r"]) == 0 and printed() == expected
+}
+
+test "it says so if it can't tell where the history is" {
+  Env.arguments = []
+  expect pick("ls\n", []) == 2 and Log.lines.any(line => line.contains("HOME"))
+}
+
 test "--shell overrules the guess" {
   Env.arguments = ["--shell", "zsh", "history"]
   expect pick("echo 'a\\\nb'\n", ["\r\r"]) == 0 and printed() == "echo 'a\nb'\n"
