@@ -6,8 +6,13 @@ import ./pattern { Pattern }
 // A word at a position.
 data Cell { position: Size, text: List<u8> }
 
-// For each cell, the patterns whose model has it.
-type Index { patterns_by_cell: Map<Cell, List<Size>> = Map() }
+// Finds the patterns that a command might join, so that thousands of unrelated commands aren't all
+// compared with each other. Cells are numbered, since numbers are much quicker to compare.
+type Index {
+  numbers: Map<Cell, Size> = Map(),
+  patterns_by_cell: List<List<Size>> = [],
+  models: List<List<Size>> = [],  // the cells of each pattern's model
+}
 
 // Whether the patterns hold all of these commands, and no others.
 pub spec fn hold_exactly(patterns: [Pattern], commands: [Command]) -> Bool {
@@ -62,10 +67,11 @@ fn fold_alike(commands: [Command]) -> List<Pattern> {
   for done, next in commands {
     invariant hold_exactly(patterns, commands[..done])
 
-    if closest(patterns, index.candidates(next, patterns.size), next) is some(at) {
+    numbered = index.number_cells(next)
+    if closest(patterns, index.candidates(numbered), next) is some(at) {
       patterns[at].add(next)
     } else {
-      index.add(next, patterns.size)
+      index.add_pattern(numbered)
       patterns.push(Pattern.new(next))
     }
   }
@@ -109,17 +115,37 @@ fn cells(of: Command) -> List<Cell> {
   List.filled_by(of.words.size, position => Cell { position, text: of.words[position].text })
 }
 
-fn Index.add(edit self, model: Command, at: Size) {
-  for cell in cells(model) { @patterns_by_cell.get_or_insert(cell, []).push(at) }
+fn Index.number_cells(edit self, of: Command) -> List<Size> {
+  numbered = cells(of).map(cell => @numbers.get_or_insert(cell, @numbers.size))
+  @patterns_by_cell.grow_to(@numbers.size, [])
+  numbered
+}
+
+fn Index.add_pattern(edit self, model: [Size]) {
+  for cell in model { @patterns_by_cell[cell].push(@models.size) }
+  @models.push(model)
 }
 
 // Returns every pattern that `next` might join, some of them twice. To join one, it can differ from
-// the model in `max_gaps` cells at most, so of any `max_gaps + 1` cells they share one. Looking up
-// the rarest keeps thousands of unrelated commands from all being compared with each other.
-fn Index.candidates(self, next: Command, pattern_count: Size) -> List<Size> {
-  limit = pattern.max_gaps(next.words.size)
-  if next.words.size <= limit { return List.filled_by(pattern_count, at => at) }
+// the model in `max_gaps` cells at most, so of any `max_gaps + 1` cells they share one, and it's
+// enough to look up the rarest.
+fn Index.candidates(self, next: [Size]) -> List<Size> {
+  limit = pattern.max_gaps(next.size)
+  if next.size <= limit { return List.filled_by(@models.size, at => at) }
 
-  rarest = cells(next).sorted_by(cell => @patterns_by_cell.get(cell)?.size else 0)
-  rarest[..limit + 1].flat_map(cell => @patterns_by_cell.get(cell) else [])
+  rarest = next.sorted_by(cell => @patterns_by_cell[cell].size)[..limit + 1]
+  rarest.flat_map(
+    cell => @patterns_by_cell[cell].filter(at => distance(@models[at], next) <= limit)
+  )
+}
+
+fn distance(a: [Size], b: [Size]) -> Size {
+  require a.size == b.size
+
+  var count = 0
+  for position, cell in a {
+    count += if cell == b[position] { 0 } else { 1 }
+  }
+
+  count
 }
