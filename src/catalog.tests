@@ -51,3 +51,22 @@ test "any mix of values keeps its words, and is new just if the history lacks th
     }
   }
 }
+
+test "a value never runs into its neighbor, however tightly a command was typed" {
+  set_time_limit(120s)
+  pieces: List<Text> = ["a", "2", " ", "''", "$", "#", "(", ")", "<", ">", "&", "\\\n", "<(a)"]
+  var lines: List<Text> = ["x "]
+  for _ in 0..4 {
+    lines = lines.flat_map(line => pieces.map(piece => line + piece))
+  }
+
+  catalog = Catalog.new(lines.map(line => copy line.bytes))
+  for chosen in catalog.patterns {
+    for member in chosen.commands {
+      texts = chosen.fill(chosen.values_of(member))
+      for spacing in [chosen.model(), chosen.commands[chosen.commands.size - 1]] {
+        expect texts_of(spacing.respell(texts)) == texts
+      }
+    }
+  }
+}

@@ -1,0 +1,23 @@
+#!/usr/bin/env python3
+"""Puts a command together from a history of 100,000, some of which are slow to fold."""
+import random
+
+from driver import Picker
+
+rng = random.Random(1)
+lines = [f"rsync -avz 'report {i}.pdf' admin@host{i % 300}:/srv" for i in range(70_000)]
+lines += ["echo " + " ".join(str(rng.randrange(10**9)) for _ in range(8)) for _ in range(20_000)]
+lines += ["sweep " + " ".join(str(rng.randrange(10)) for _ in range(12)) for _ in range(10_000)]
+lines += ["touch " + " ".join(map(str, range(50_000))), "echo " + "$(" * 100_000]
+rng.shuffle(lines)
+with open("history", "w") as file:
+    file.write("\n".join(lines))
+
+picker = Picker("history")
+picker.press(b"", until=b"70,000")
+picker.press(b"rsync\r'report 64321.\rhost299:\r", until=b"NEW")
+assert picker.finish(b"\r") == (
+    0,
+    b"rsync -avz 'report 64321.pdf' admin@host299:/srv\n",
+    b"histpick: NEW: you have never used this combination\n",
+)
