@@ -16,3 +16,10 @@
 - The history is taken to be zsh's if the file's name has "zsh" in it, or is .zhistory or .histfile, or if its first line has a zsh time. Otherwise it's bash's.
 - In bash's history a line is a command, unless it follows a timestamp and looks unfinished. Then the command runs up to the next timestamp.
 - Blank lines, timestamps and, in bash's history, a CR at the end of a line aren't part of any command.
+- Commands share a pattern only if they have the same number of words, the same operators, and options (words that start with `-`) in the same places. `a|b` and `a | b` don't share one, but more or less space between words makes no difference.
+- Whatever stands between a wrapper such as `sudo` or `timeout` and the program that it runs is never a gap, apart from variables. src/roles.stet lists the wrappers, and the programs whose subcommand counts as part of them.
+- A command that was used once, or never varied, is listed as a pattern with no gaps.
+- Gaps are filled from left to right, and only with past values.
+- A filter ignores case, and its words can come in any order, but one command has to have them all.
+- A new combination takes the spacing of the pattern's most typical command.
+- The screen shows a line break as ↵, and a control character or a byte that isn't UTF-8 as `\xNN`. The printed command has the bytes themselves.
