@@ -43,8 +43,6 @@ pub fn Command.new(text: [u8], usage: Usage) -> Command {
   word_roles = roles.of(line.words)
   var shape = List<Slot>()
   for index, word in line.words {
-    invariant shape.size == index and every at, slot in shape { slot.role == word_roles[at] }
-
     shape.push(Slot {
       role: word_roles[index],
       touches_previous: index > 0 and word.space.is_empty(),

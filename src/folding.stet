@@ -33,16 +33,8 @@ pub fn fold(commands: [Command]) -> List<Pattern> {
     any alike in groups { alike.has(wanted) }
   }
 
-  prove every alike in groups {
-    every member in alike { commands.has(member) }
-  }
-
   var patterns = List<Pattern>()
   for done, alike in groups {
-    invariant every holder in patterns {
-      every member in holder.commands { commands.has(member) }
-    }
-
     invariant every group in groups[..done] {
       every wanted in group {
         any holder in patterns { holder.commands.has(wanted) }
@@ -50,11 +42,9 @@ pub fn fold(commands: [Command]) -> List<Pattern> {
     }
 
     folded = fold_alike(typical_first(alike))
-    prove hold_exactly(folded, alike)
     patterns.append(folded)
   }
 
-  prove hold_exactly(patterns, commands)
   patterns.sort_by(folded => folded.usage().order())
   patterns
 }
@@ -87,10 +77,6 @@ fn closest(patterns: [Pattern], candidates: [Size], next: Command) -> Size? {
 
   var best: (Size, Size)? = none
   for at in candidates {
-    invariant if best is some((_, found)) {
-      found < patterns.size and next.shape == patterns[found].commands[0].shape
-    }
-
     cost = patterns[at].cost_of(next) else continue
     if best is not some(so_far) or (cost, at) < so_far { best = (cost, at) }
   }

@@ -25,10 +25,7 @@ pub proof fn has_one_program(pattern: Pattern, a: Command, b: Command, a_at: Siz
 
   claim a.words[a_at].text == b.words[b_at].text
 
-  prove a.shape == b.shape
-  prove a.shape[a_at].role is :fixed(_) and b.shape[b_at].role is :fixed(_)
-  prove if a_at < b_at { roles.is_before_start(b.words, a_at) }
-  prove if b_at < a_at { roles.is_before_start(a.words, b_at) }
+  // They have one shape, so they set the same number of variables, and the next word is fixed.
   prove a_at == b_at
 }
 

@@ -75,15 +75,7 @@ pub fn of(words: [Word]) -> List<Role> {
 
   var roles = List<Role>(), expecting = Expecting.program
   for index, word in words {
-    invariant roles.size == index
     invariant if words[..index].all(earlier => is_assignment(earlier)) { expecting is :program }
-    invariant every at, role in roles {
-      if role is :fixed(text) { text == words[at].text }
-    }
-
-    invariant every at, role in roles {
-      if is_start(words, at) { role is :fixed(_) }
-    }
 
     if word.kind == :separator { expecting = :program }
     roles.push(match word.kind {

@@ -40,6 +40,7 @@ pub fn split(line: [u8]) -> Line {
 
   var words = List<Word>(), at = 0
   loop {
+    // The words so far, with their spaces, are just what has been read.
     invariant 0 <= at <= line.size and joined(words) == line[..at]
 
     start = skip_space(line, at)
