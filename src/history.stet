@@ -89,7 +89,7 @@ fn zsh_command(entry: [u8]) -> List<u8> {
     follows_meta = byte == zsh_meta and not follows_meta
   }
 
-  if command.ends_with(" ") and command.trim_end().ends_with("\\") { _ = command.pop() }
+  if command.ends_with(" ") and command.trim_chars(" ").ends_with("\\") { _ = command.pop() }
   command
 }
 

@@ -43,6 +43,11 @@ test "zsh's line breaks and last backslashes are restored" {
   expect parsed("echo \\ \nls \n", :zsh) == ["echo \\", "ls "]
 }
 
+test "a last space is zsh's own only if nothing but spaces follow the backslash" {
+  expect parsed("echo \\\t \necho \\  \n", :zsh) == ["echo \\\t ", "echo \\ "]
+  expect parsed("ls \\\\\n \n", :zsh) == ["ls \\\n "]
+}
+
 test "zsh's escaped bytes are restored" {
   expect parsed(concat(["cat ", [u8(0xe6), 0x83, 0xb7, 0xa5]]), :zsh) == ["cat 日"]
   expect parsed(concat(["cat ", [u8(0xc3), 0x83, 0xa3]]), :zsh) == ["cat Ã"]
@@ -56,4 +61,76 @@ test "the shell is guessed from the file's name or its first line" {
 
 test "any file can be read, and each command has a word" (file: List<u8>, shell: Shell) {
   expect parse(file, shell).all(command => not words.split(command).words.is_empty())
+}
+
+// A drawn command is mostly made of what zsh's format gives a meaning to.
+data ZshEntry { picks: List<u8>, is_timed: Bool }
+
+const zsh_pieces: List<Text> = ["\\", "\n", " ", "\t", "\r", ":", ": 1:0;", "#1", "ls", "日"]
+
+fn ZshEntry.command(self) -> List<u8> {
+  @picks.flat_map(pick => if pick < 128 { zsh_piece(pick) } else { [pick] })
+}
+
+fn zsh_piece(pick: u8) -> List<u8> { zsh_pieces[pick % zsh_pieces.size].bytes }
+
+// Writes a command as zsh 5.9 does.
+fn as_zsh_writes(command: [u8], is_timed: Bool) -> List<u8> {
+  var entry = List<u8>(), ends_in_backslash = false
+  if is_timed {
+    entry.extend(": 1700000000:12;")
+  } else if command.starts_with(":") {
+    entry.push('\\')
+  }
+
+  for byte in command {
+    match byte {
+      '\n' => entry.extend("\\\n")
+      0 | 0x83..=0xa2 => entry.extend([0x83, byte ^ 0x20])
+      else => entry.push(byte)
+    }
+
+    ends_in_backslash = byte == '\\' or (ends_in_backslash and byte == ' ')
+  }
+
+  entry.extend(if ends_in_backslash { " \n" } else { "\n" })
+  entry
+}
+
+test "each command that zsh writes comes back whole, and apart from its neighbors" (
+  entries: List<ZshEntry>,
+) {
+  var file = List<u8>(), expected = List<List<u8>>()
+  for entry in entries {
+    command = entry.command()
+    file.append(as_zsh_writes(command, entry.is_timed))
+    if is_only_space(command) { continue }
+
+    // With no time, zsh writes the same bytes for \: as for a colon, so nothing could tell them
+    // apart.
+    expected.push(
+      if not entry.is_timed and command.starts_with(`\:`) { command[1..] } else { command }
+    )
+  }
+
+  expect parse(file, :zsh) == expected
+}
+
+fn is_only_space(command: [u8]) -> Bool {
+  command.trim_start().replace("\\\n", "").all(byte => byte is ' ' | '\t')
+}
+
+test "zsh's format keeps every byte, and every short run of the pieces that mean something in it" {
+  var endings = List.filled_by(256, byte => List.filled(1, u8(byte))), run: List<List<u8>> = [[]]
+  for _ in 0..4 {
+    run = run.flat_map(start => zsh_pieces.map(piece => concat([start, piece])))
+    endings.extend(run)
+  }
+
+  is_timed = each(false, true)
+  for ending in endings {
+    command = concat(["x", ending])
+    expect parse(concat([as_zsh_writes(command, is_timed), "id\n"]), :zsh)
+      == [command, copy "id".bytes]
+  }
 }
