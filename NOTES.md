@@ -14,7 +14,7 @@
 
 ## Other rules
 - The history is taken to be zsh's if the file's name has "zsh" in it, or is .zhistory or .histfile, or if its first line has a zsh time. Otherwise it's bash's.
-- In bash's history a line is a command, unless it follows a timestamp and looks unfinished. Then the command runs up to the next timestamp.
+- In bash's history a line is a command, unless it follows a timestamp and leaves a quote, a block, a pipeline or a here-document open. Then the command runs until that's closed. If it never is, or has a `$(…)` or `<(…)` of several lines, it runs up to the next timestamp.
 - Blank lines, timestamps and, in bash's history, a CR at the end of a line aren't part of any command.
 - Commands share a pattern only if they have the same number of words, the same operators, and options (words that start with `-`) in the same places. `a|b` and `a | b` don't share one, but more or less space between words makes no difference.
 - Whatever stands between a wrapper such as `sudo` or `timeout` and the program that it runs is never a gap, apart from variables. src/roles.stet lists the wrappers, and the programs whose subcommand counts as part of them.

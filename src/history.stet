@@ -1,5 +1,5 @@
 // Reads the commands out of a history file. They stay bytes, since a file name needn't be UTF-8.
-import ./roles
+import ./continuation
 import ./words
 
 // The shell that wrote the file. Plain lines are read as bash's.
@@ -29,18 +29,14 @@ pub fn guess_shell(path: Str, file: [u8]) -> Shell {
   if is_zsh { :zsh } else { :bash }
 }
 
-// Only its timestamps show where one of bash's longer commands ends. But a session that saves none
-// adds its lines after another's last timestamp, so lines are only joined if the first needs more.
+// Only a command that follows a timestamp can have several lines. Elsewhere, one stray quote could
+// swallow the rest of the history.
 fn bash_commands(lines: [[u8]]) -> List<List<u8>> {
   var commands = List<List<u8>>(), at = 0
   while at < lines.size {
     var end = at + 1
     if not is_bash_time(lines[at]) {
-      if at > 0 and is_bash_time(lines[at - 1]) and may_continue(lines[at]) {
-        while end < lines.size and not is_bash_time(lines[end]) { end += 1 }
-        while end > at + 1 and lines[end - 1].is_empty() { end -= 1 }
-      }
-
+      if at > 0 and is_bash_time(lines[at - 1]) { end = at + timed_line_count(lines[at..]) }
       commands.push(lines[at..end].join("\n"))
     }
 
@@ -50,17 +46,15 @@ fn bash_commands(lines: [[u8]]) -> List<List<u8>> {
   commands
 }
 
-fn is_bash_time(line: [u8]) -> Bool { line.strip_prefix("#") is some(time) and is_number(time) }
-
-// Whether the line opens a quote, a block or a here-document, or ends in mid-pipeline.
-fn may_continue(line: [u8]) -> Bool {
-  parts = words.split(line).words
-  last = parts.last() else return false
-  last.kind == :unclosed
-    or last.text.utf8() is some("|" | "||" | "&&" | "(" | "\{" | "do" | "then")
-    or parts[0].text.utf8() is some("for" | "while" | "until" | "if" | "case" | "function" | "\{")
-    or parts.any(word => roles.starts_here_document(word))
+// A session that saves no timestamps adds its lines after another's last one, so the lines up to
+// the next timestamp are only taken to be one command if it can't be seen to end sooner.
+fn timed_line_count(lines: [[u8]]) -> Size {
+  var count = lines.find_where(line => is_bash_time(line)) else lines.size
+  while count > 1 and lines[count - 1].is_empty() { count -= 1 }
+  if count == 1 { 1 } else { continuation.line_count(lines[..count]) else count }
 }
+
+fn is_bash_time(line: [u8]) -> Bool { line.strip_prefix("#") is some(time) and is_number(time) }
 
 // zsh writes a backslash before each line break within a command.
 fn zsh_commands(lines: [[u8]]) -> List<List<u8>> {

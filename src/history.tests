@@ -33,6 +33,27 @@ test "lines that have no timestamp of their own stay apart" {
   expect parsed("echo 'a\nls\n") == ["echo 'a", "ls"]
 }
 
+test "a command's later lines are found, and an untimed neighbor isn't taken for one" {
+  command =
+    each("time for x do ls\ndone", "cd x && (ls\nid)", "\{ ls; }", "for x in a; do ls; done")
+  expect parsed("#1\n{command}\npwd\n") == [command, "pwd"]
+}
+
+test "a command whose end can't be told runs up to the next timestamp" {
+  command = each(
+    "echo 'a\nls",
+    "if ls\nthen ls",
+    "cat <<END\nls\nid",
+    "x=$(cat <<END\n1) a\nEND\n)",
+    "wc <(ls\n# a)\n)",
+  )
+  expect parsed("#1\n{command}\n\n#2\nid\n") == [command, "id"]
+}
+
+test "a line that looks like a timestamp is one, even inside a command" {
+  expect parsed("#1\n#42\n#2\necho 'a\n#42\nb'\n") == ["echo 'a", "b'"]
+}
+
 test "zsh's times are left out" {
   expect parsed(": 1700000000:12;ls; pwd\nid\n", :zsh) == ["ls; pwd", "id"]
   expect parsed("\\: 1:0;x\n: not a time;y\n", :zsh) == [": 1:0;x", ": not a time;y"]
@@ -133,4 +154,96 @@ test "zsh's format keeps every byte, and every short run of the pieces that mean
     expect parse(concat([as_zsh_writes(command, is_timed), "id\n"]), :zsh)
       == [command, copy "id".bytes]
   }
+}
+
+// A drawn command is a simple one, inside up to three frames.
+data BashEntry { simple: u8, frames: [u8?; 3], is_timed: Bool, has_crlf: Bool }
+
+const bash_simple: List<Text> = [
+  "ls",
+  " ls  -l ",
+  "echo for if \{ done",
+  `echo "it's" '(' \" $(id)`,
+  "cat <<<a",
+  "x=()",
+  "[[ a < b ]]",
+  "echo 'a\n\nb'",
+  "ls \\\n  -l",
+  "x=(a\nb)",
+  "[[ -f a\n]]",
+]
+
+// The inner command takes the place of the _.
+const bash_frames: List<Text> = [
+  "cd x && _",
+  "cd x; _",
+  "(_)",
+  "\{ _; }",
+  "if _; then ls; fi",
+  "for x in a done; do _; done",
+  "ls |\n_",
+  "ls ||\n\n_",
+  "ls |& # it's a note\n_",
+  "(ls\n_\n)",
+  "f()\n\{\n_\n}",
+  "function f\n\{ _; }",
+  "time for x do _\ndone",
+  "select x in a\ndo _\ndone",
+  "while read x\ndo _\ndone <list",
+  "until _\ndo ls; done",
+  "if ls\nthen ls\nelse _\nfi",
+  "case $x in\na) _;;\n(done) ls;;\nesac",
+  "cat <<END &&\nit's (\n\nEND\n_",
+  "\{ _; } <<'A' <<-B |\n\tA\nA\n\tdone\n\tB\nwc",
+]
+
+fn BashEntry.command(self) -> Text {
+  var command = bash_simple[@simple % bash_simple.size]
+  for frame in @frames {
+    if frame is some(pick) {
+      command = bash_frames[pick % bash_frames.size].replace("_", command)
+    }
+  }
+
+  command
+}
+
+// Sessions that save times and sessions that don't can add to the same file.
+test "each command that bash writes comes back whole, and apart from its neighbors" (
+  entries: List<BashEntry>,
+) {
+  var file = "", expected = List<Text>()
+  for entry in entries {
+    command = entry.command()
+    written = if entry.is_timed { "#1700000000\n{command}\n" } else { "{command}\n" }
+    file.add(if entry.has_crlf { written.replace("\n", "\r\n") } else { written })
+
+    // With no time, bash writes the same bytes for one command as for a command on each line.
+    if entry.is_timed {
+      expected.push(command)
+    } else {
+      for line in command.lines() {
+        if not line.is_blank() { expected.push(line) }
+      }
+    }
+  }
+
+  expect parsed(file) == expected
+}
+
+test "each simple command in each two frames ends just where it should" {
+  for simple in 0..bash_simple.size {
+    for inner in 0..=bash_frames.size {
+      for outer in 0..=bash_frames.size {
+        frames: [u8?; 3] = [frame_or_none(inner), frame_or_none(outer), none]
+        command =
+          BashEntry { simple: u8(simple), frames, is_timed: true, has_crlf: false }.command()
+        expect parsed("#1\n{command}\npwd\n#2\n{command}\n") == [command, "pwd", command]
+      }
+    }
+  }
+}
+
+fn frame_or_none(pick: Int) -> u8? {
+  if pick < bash_frames.size { u8(pick) } else { none }
 }

@@ -51,6 +51,19 @@ pub fn split(line: [u8]) -> Line {
   }
 }
 
+// Returns the word that `line` starts with, or none if it's blank.
+pub fn first(line: [u8]) -> Word? {
+  start = skip_space(line, 0)
+  if start == line.size { return none }
+  (size, kind) = first_word(line[start..])
+  Word { space: line[..start], text: line[start..start + size], kind }
+}
+
+// Leaves out the quotes and backslashes, which is all that it takes to read a name such as 'END'.
+pub fn unquoted(name: [u8]) -> List<u8> {
+  name.replace("\\\n", "").filter(byte => byte is not '\'' | '"' | '\\')
+}
+
 pub fn is_blank(line: [u8]) -> Bool { skip_space(line, 0) == line.size }
 
 // A backslash before a line break continues the line, so it counts as space.

@@ -1,0 +1,114 @@
+// Tells how many lines a command takes, by following its quotes, blocks and here-documents.
+import ./roles
+import ./words { Word }
+
+// Keywords only count where a command could start, so `echo done` doesn't end a loop.
+type Place = start | function_name | loop_variable | argument
+
+data HereDocument { last_line: List<u8>, drops_tabs: Bool }
+
+// What the words so far have left open.
+type Scanner {
+  closers: List<Text> = [],  // the word that ends each open block, with the innermost last
+  documents: List<HereDocument> = [],  // those that follow the next line break
+  place: Place = :start,
+  needs_command: Bool = false,  // as after | or a function's name
+}
+
+table closer_of(opener: Str) -> Text? {
+  "if"                                    => "fi"
+  "for" or "select" or "while" or "until" => "done"
+  "case"                                  => "esac"
+  "\{"                                    => "}"
+  "[["                                    => "]]"
+  else                                    => none
+}
+
+table place_after(first_word: Str) -> Place {
+  "if" or "then" or "elif" or "else" or "while" or "until" or "do" => :start
+  "\{" or "!" or "time" or "-p" or "coproc" => :start
+  "function"                                => :function_name
+  "for" or "select"                         => :loop_variable
+  else                                      => :argument
+}
+
+// Returns how many of the lines belong to the command that the first begins, or none if it isn't
+// seen to end before the last.
+pub fn line_count(lines: [[u8]]) -> Size? {
+  text = lines.join("\n")
+  var scanner = Scanner {}, read = List<Word>(), at = 0
+  loop {
+    word = try words.first(text[at..])
+    if may_be_misread(word) { return none }
+    at += word.space.size + word.text.size
+    scanner.read(word, read)
+    if word.text == "\n" {
+      for document in replace(edit scanner.documents, []) { at += try document.size_in(text[at..]) }
+      if scanner.closers.is_empty() and not scanner.needs_command {
+        return text[..at].count(byte => byte == '\n')
+      }
+    }
+
+    read.push(word)
+  }
+}
+
+// A substitution's end is found by its brackets and quotes alone, so a here-document, a comment or
+// a `case` inside it could hide the real one.
+fn may_be_misread(word: Word) -> Bool {
+  word.text.has('\n') and ["$(", "<(", ">("].any(opener => word.text.contains(opener))
+}
+
+fn Scanner.read(edit self, word: Word, earlier: [Word]) {
+  if word.kind == :comment or word.text == "\n" {
+    @place = :start
+    return
+  }
+
+  text = word.text.utf8_lossy()
+  @needs_command = text is "|" | "|&" | "||" | "&&"
+  if word.kind == :separator {
+    if text == "(" { @closers.push(")") }
+    if text == ")" {
+      @needs_command = @close(text) and is_function_header(earlier)
+    }
+
+    @place = :start
+  } else if earlier.last() is some(operator) and roles.starts_here_document(operator) {
+    @documents.push(HereDocument {
+      last_line: words.unquoted(word.text),
+      drops_tabs: operator.text.ends_with("-"),
+    })
+  } else if @place is :function_name | :loop_variable {
+    @needs_command = @place is :function_name
+    @place = :start
+  } else if (@place is :start or text == "]]") and @close(text) {
+    @place = :start
+  } else if @place is :start {
+    if closer_of(text) is some(closer) { @closers.push(closer) }
+    @place = place_after(text)
+  }
+}
+
+// Ends the innermost block and returns true, if this is the word that ends it.
+fn Scanner.close(edit self, text: Str) -> Bool {
+  is_closer = @closers.last() == text
+  if is_closer { _ = @closers.pop() }
+  is_closer
+}
+
+// Whether a ) after these words makes `name()`, and not an empty array such as `name=()`.
+fn is_function_header(earlier: [Word]) -> Bool {
+  [name, bracket] = earlier.last_items(2) else return false
+  bracket.text == "(" and not name.text.ends_with("=")
+}
+
+// Returns the size of the document that `rest` starts with, including its last line break.
+fn HereDocument.size_in(self, rest: [u8]) -> Size? {
+  var size = 0
+  loop {
+    line = rest[size..size + try rest[size..].find('\n')]
+    size += line.size + 1
+    if line[if @drops_tabs { line.skip(0, "\t") } else { 0 }..] == @last_line { return size }
+  }
+}
