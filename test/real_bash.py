@@ -12,22 +12,34 @@ if not shutil.which("bash"):
         file.write("bash isn't installed")
     sys.exit(0)
 
-commands = {
+
+def run_session(commands, **variables):
+    """Types the commands into a bash, which adds them to the history as it exits."""
+    subprocess.run(
+        ["bash", "--norc", "--noediting", "-i", "-O", "lithist", "-O", "histappend"],
+        input=b"\n".join(commands.values()) + b"\n",
+        env={"PATH": os.environ["PATH"], "HISTFILE": "history", **variables},
+        capture_output=True,
+        start_new_session=True,
+        check=True,
+    )
+
+
+# Each command is found by a word that only it has.
+timed = {
     b"first": b"echo  \"it's first\" $'a\\' b' c\\ d ",
     b"two": b"echo 'two\nlines'",
     b"three": b"for x in three\ndo echo $x\ndone",
     b"four": b"echo \"$(echo \"four )\")\" 2>&1|cat # it's a note",
+    b"five": b"five()\n{ echo a; }",
+    b"six": b"cat <<-'END' | cat\n\tit's six\n\tEND",
+    b"seven": b"cd . && (echo seven\necho b)",
 }
-subprocess.run(
-    ["bash", "--norc", "--noediting", "-i", "-O", "lithist"],
-    input=b"\n".join(commands.values()) + b"\n",
-    env={"PATH": os.environ["PATH"], "HISTFILE": "history", "HISTTIMEFORMAT": "%s"},
-    capture_output=True,
-    start_new_session=True,
-    check=True,
-)
+untimed = {b"eight": b": eight", b"nine": b"true nine"}
+run_session(timed, HISTTIMEFORMAT="%s")
+run_session(untimed)
 
-for word, command in commands.items():
+for word, command in (timed | untimed).items():
     picker = Picker("history")
     picker.press(b"", until=b"Filter")
     result = picker.finish(word + b"\r\r")
