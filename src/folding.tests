@@ -61,3 +61,43 @@ test "the gaps are just the words that differ, and no two patterns could be one"
     }
   }
 }
+
+// One program of a drawn line, with what joins it to the one before it.
+data Stage { joiner: u8, leads: [u8?; 3], has_argument: Bool }
+
+const joiners: List<Text> = [
+  " | ", "|", " |& ", " && ", " || ", "; ", " & ", "\n", "; then ", "; do ", " && (",
+]
+
+// Writes the stages, with `program` in the one at `chosen` and ls in the others.
+fn line_of(stages: [Stage], chosen: Int, program: Str, last_word: Str) -> List<u8> {
+  var line = ""
+  for at, stage in stages {
+    if at > 0 { line.add(joiners[stage.joiner % joiners.size]) }
+    for lead in stage.leads {
+      if lead is some(pick) { line.add("{samples.leads[pick % samples.leads.size]} ") }
+    }
+
+    line.add(if at == chosen { program } else { "ls" })
+    if stage.has_argument { line.add(" a") }
+  }
+
+  concat([line, " a {last_word}"])
+}
+
+test "lines that differ in any one program stay apart, and those that differ in a file don't" (
+  first: Stage,
+  rest: List<Stage>,
+) {
+  stages = [first] + rest.first_items(4)
+  for chosen in 0..stages.size {
+    var history = List<List<u8>>()
+    for program in ["rm", "cat"] {
+      for file in ["x", "y"] { history.push(line_of(stages, chosen, program, file)) }
+    }
+
+    folded = fold(command.all_distinct(history))
+      .map(one => Set.of(one.commands.map(member => member.text)))
+    expect folded == [Set.of(history[2..]), Set.of(history[..2])]
+  }
+}

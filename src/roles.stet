@@ -23,7 +23,7 @@ table Wrapper | flags: Str {
   doas        | "-n"
   env         | "-i"
   time        | "-p -v"
-  timeout     | ""
+  timeout     | "-v --foreground --preserve-status"
   nice        | ""
   ionice      | ""
   nohup       | ""
@@ -39,11 +39,9 @@ const keywords = "if then elif else while until do ! \{"
 const programs_with_subcommands =
   "git docker podman kubectl helm terraform apt apt-get dnf yum brew npm pip pip3 cargo go"
 
-const name_bytes = ascii_set_where(c => c is 'a'..='z' | 'A'..='Z' | '0'..='9' | '_')
-
 // Whether the word sets a variable, as LANG=C does.
 pub fn is_assignment(word: Word) -> Bool {
-  name_size = word.text.skip(0, name_bytes)
+  name_size = word.text.skip(0, words.name_bytes)
   rest = word.text[name_size..]
   word.kind == :plain
     and name_size > 0
@@ -101,13 +99,15 @@ fn read_plain(edit expecting: Expecting, word: Word) -> Role {
   match expecting {
     :program | :wrapped(_) if is_assignment(word) => return :assignment
     :program => expecting = after_program(word.text)
-    :wrapped(wrapper) | :option_value(wrapper) if is_option => {
+    :wrapped(wrapper) | :option_value(wrapper) if is_wrapper_option(word.text) => {
       has_no_value = is_among(wrapper.flags, word.text) or word.text == "--" or word.text.has('=')
       expecting = if has_no_value { :wrapped(wrapper) } else { :option_value(wrapper) }
     }
-    :wrapped(_) if word.text.first() is some('0'..='9') => {}  // as in timeout 5s
+    :option_value(wrapper) => expecting = :wrapped(wrapper_named(word.text) else wrapper)
+    :wrapped(_) if wrapper_named(word.text) is some(inner) => expecting = :wrapped(inner)
+    :wrapped(_) if word.text.has('=') => {}     // as in env "NAME=a b"
+    :wrapped(:timeout) => expecting = :program  // The word is its time limit.
     :wrapped(_) => expecting = after_program(word.text)
-    :option_value(wrapper) => expecting = :wrapped(wrapper)
     :subcommand if not is_option => expecting = :argument
     :subcommand | :argument => {
       expecting = :argument
@@ -119,10 +119,16 @@ fn read_plain(edit expecting: Expecting, word: Word) -> Role {
 }
 
 fn after_program(path: [u8]) -> Expecting {
-  name = path.cut_last('/').1 else path
-  if Wrapper.from_name(name.utf8_lossy()) is some(wrapper) { return :wrapped(wrapper) }
+  if wrapper_named(path) is some(wrapper) { return :wrapped(wrapper) }
   if is_among(keywords, path) { return :program }
-  if is_among(programs_with_subcommands, name) { :subcommand } else { :argument }
+  if is_among(programs_with_subcommands, name_of(path)) { :subcommand } else { :argument }
 }
+
+fn wrapper_named(path: [u8]) -> Wrapper? { Wrapper.from_name(name_of(path).utf8_lossy()) }
+
+// A program is the same one with its folder or in quotes, as in /usr/bin/time and \time.
+fn name_of(path: [u8]) -> List<u8> { words.unquoted(path.cut_last('/').1 else path) }
+
+fn is_wrapper_option(word: [u8]) -> Bool { words.unquoted(word).starts_with("-") }
 
 fn is_among(names: Str, word: [u8]) -> Bool { names.words().any(name => name.bytes == word) }

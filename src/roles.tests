@@ -1,3 +1,5 @@
+import ./samples
+
 // Shows the fixed words as they are, and the others by their roles.
 fn outline(line: Str) -> Text {
   of(words.split(line).words)
@@ -25,6 +27,7 @@ test "each command of a pipeline or a list has a program" {
 
 test "a redirection's file isn't taken for the program" {
   expect outline(">log make all 2>err") == "> [operand] make [operand] 2> [operand]"
+  expect outline("\{fd}>log make all") == "\{fd}> [operand] make [operand]"
   expect outline("cat <<END <<<text") == "cat << END <<< [operand]"
 }
 
@@ -41,9 +44,27 @@ test "an option that isn't known can't hide the wrapped program" {
   expect outline("sudo --odd bob rm a") == "sudo --odd bob rm [operand]"
 }
 
+test "quotes, a quoted variable or a time limit can't hide the wrapped program" {
+  expect outline(`\time rm a`) == `\time rm [operand]` and outline(`"git" push`) == `"git" push`
+  expect outline(`env "A=b c" rm a`) == `env "A=b c" rm [operand]`
+  expect outline("timeout $T rm a") == "timeout $T rm [operand]"
+  expect outline("sudo -S timeout -s KILL 5 rm a") == "sudo -S timeout -s KILL 5 rm [operand]"
+}
+
 test "a subcommand is fixed" {
   expect outline("sudo git push origin") == "sudo git push [operand]"
   expect outline("kubectl -n prod get") == "kubectl [option] [operand] [operand]"
 }
 
 test "a word that's never closed is fixed" { expect outline("echo 'a b") == "echo 'a b" }
+
+test "the program is fixed, whichever three things stand before it" {
+  leads = samples.leads + [""]
+  for first in leads {
+    for second in leads {
+      lines = leads.map(third => "{first} {second} {third} rm a b")
+      missed = lines.filter(line => of(words.split(line).words).last_items(3)[0] is not :fixed(_))
+      expect missed == []
+    }
+  }
+}

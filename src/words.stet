@@ -32,6 +32,7 @@ const redirections: List<Text> = [
 ]
 
 const digits = ascii_set("0123456789")
+pub const name_bytes = ascii_set_where(c => c is 'a'..='z' | 'A'..='Z' | '0'..='9' | '_')
 const word_breaks = ascii_set(" \t\n|&;()<>")
 
 pub fn split(line: [u8]) -> Line {
@@ -89,18 +90,24 @@ fn skip_space(line: [u8], from: Size) -> Size {
 fn first_word(rest: [u8]) -> (Size, Kind) {
   if rest.starts_with("#") { return (rest.find_or_end('\n'), :comment) }
 
-  // The number of a file descriptor belongs to its redirection, as in 2>.
-  number = rest.skip(0, digits)
-  if opening(rest[number..], none) is none {
-    if leading(redirections, rest[number..]) is some(size)
-        and (number == 0 or rest[number] != '&') {
-      return (number + size, :redirection)
+  descriptor = descriptor_size(rest)
+  if opening(rest[descriptor..], none) is none {
+    if leading(redirections, rest[descriptor..]) is some(size)
+        and (descriptor == 0 or rest[descriptor] != '&') {
+      return (descriptor + size, :redirection)
     }
 
     if leading(separators, rest) is some(size) { return (size, :separator) }
   }
 
   if plain_size(rest) is some(size) { (size, :plain) } else { (rest.size, :unclosed) }
+}
+
+// A file descriptor's number or variable belongs to its redirection, as in 2> and {log}>.
+fn descriptor_size(rest: [u8]) -> Size {
+  if not rest.starts_with("\{") { return rest.skip(0, digits) }
+  end = rest.skip(1, name_bytes)
+  if end > 1 and rest.get(end) == '}' { end + 1 } else { 0 }
 }
 
 // Returns the size of the operator that `rest` starts with.

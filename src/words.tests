@@ -43,6 +43,8 @@ test "operators are words, with or without spaces around them" {
     == ["a", "|", "b", "&&", "c", ";", "d", ">>", "e", "2>&", "1", "&"]
   expect kinds("a|b >c") == [:plain, :separator, :plain, :redirection, :plain]
   expect texts("a 2 >b c2>d 3&>e") == ["a", "2", ">", "b", "c2", ">", "d", "3", "&>", "e"]
+  expect texts("a \{b}>c \{}>d \{e,f}>g \{h}")
+    == ["a", "\{b}>", "c", "\{}", ">", "d", "\{e,f}", ">", "g", "\{h}"]
 }
 
 test "a comment runs to the end of its line" {
