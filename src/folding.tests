@@ -49,8 +49,9 @@ test "an oddity doesn't split a family, wherever it comes" {
 test "the gaps are just the words that differ, and no two patterns could be one" (
   history: List<Sample>,
 ) {
-  patterns = fold(command.all_distinct(samples.generated(history)))
-  expect patterns.sum(folded => folded.usage().count) == history.size
+  entries = samples.generated(history)
+  patterns = fold(command.all_distinct(entries))
+  expect patterns.sum(folded => folded.usage().count) == entries.size
   for at, folded in patterns {
     limit = pattern.max_gaps(folded.model().words.size)
     expect folded.gaps == differences(folded.commands) and folded.gaps.size <= limit
@@ -58,6 +59,14 @@ test "the gaps are just the words that differ, and no two patterns could be one"
       if other.model().shape == folded.model().shape {
         expect differences(other.commands + folded.commands).size > limit
       }
+    }
+  }
+}
+
+test "no program is ever in a gap" (history: List<Sample>) {
+  for folded in fold(command.all_distinct(samples.generated(history))) {
+    for member in folded.commands {
+      expect not folded.values_of(member).any(value => samples.is_program(value))
     }
   }
 }
