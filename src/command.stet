@@ -35,6 +35,9 @@ pub type Command {
   claim every index, slot in @shape {
     if roles.is_before_start(@words, index) { slot.role is :assignment }
   }
+  claim every index, slot in @shape {
+    if roles.must_not_vary(@words, index) { slot.role is :fixed(_) }
+  }
 
 pub fn Command.new(text: [u8], usage: Usage) -> Command {
   claim result.text == text

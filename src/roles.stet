@@ -61,6 +61,66 @@ pub spec fn is_before_start(words: [Word], index: Int) -> Bool {
   0 <= index < words.size and every earlier in 0..=index { is_assignment(words[earlier]) }
 }
 
+// Whether this word is the file after a redirection such as >.
+spec fn is_redirected(words: [Word], index: Int) -> Bool {
+  0 < index < words.size and words[index].kind == :plain and words[index - 1].kind == :redirection
+}
+
+// Whether this word only prepares for a program, by setting a variable or redirecting a file.
+spec fn is_preparation(words: [Word], index: Int) -> Bool {
+  0 <= index < words.size
+    and (is_assignment(words[index])
+      or words[index].kind == :redirection
+      or is_redirected(words, index))
+}
+
+// Whether a command's program is still to come at this word. That's so at the start of the line and
+// after a separator, and it stays so after a preparation or a keyword.
+spec fn awaits_program(words: [Word], index: Int) -> Bool {
+  if not (0 < index <= words.size) { return index == 0 }
+  before = words[index - 1]
+  before.kind == :separator
+    or (awaits_program(words, index - 1)
+      and (is_preparation(words, index - 1) or is_among(keywords, before.text)))
+}
+
+// The same for the program that a wrapper runs, which can follow its options and other wrappers.
+// It stops at an option's value or a time limit, so what follows those is only tested.
+spec fn awaits_wrapped(words: [Word], index: Int) -> Bool {
+  if not (0 < index <= words.size) { return false }
+  before = words[index - 1]
+  if is_preparation(words, index - 1) { return awaits_wrapped(words, index - 1) }
+  if before.kind != :plain { return false }
+  (awaits_wrapped(words, index - 1) and is_wrapper_option(before.text))
+    or (wrapper_named(before.text) is not none
+      and (awaits_program(words, index - 1) or awaits_wrapped(words, index - 1)))
+}
+
+// Whether this word stands where the shell or a wrapper looks for a program.
+pub spec fn is_program(words: [Word], index: Int) -> Bool {
+  0 <= index < words.size
+    and words[index].kind == :plain
+    and not is_preparation(words, index)
+    and (awaits_program(words, index) or awaits_wrapped(words, index))
+}
+
+// Whether this word comes straight after a program such as git, and isn't an option.
+pub spec fn is_subcommand(words: [Word], index: Int) -> Bool {
+  0 < index < words.size
+    and is_program(words, index - 1)
+    and has_subcommands(words[index - 1].text)
+    and words[index].kind == :plain
+    and not words[index].text.starts_with("-")
+    and not is_assignment(words[index])
+}
+
+// Whether this word says what a command runs, or where its input and output go.
+pub spec fn must_not_vary(words: [Word], index: Int) -> Bool {
+  is_program(words, index)
+    or is_subcommand(words, index)
+    or (0 <= index < words.size and words[index].kind is :separator | :redirection)
+}
+
 pub fn of(words: [Word]) -> List<Role> {
   claim result.size == words.size
   claim every index, role in result {
@@ -71,9 +131,22 @@ pub fn of(words: [Word]) -> List<Role> {
     if is_start(words, index) { role is :fixed(_) }
   }
 
+  claim every index, role in result {
+    if must_not_vary(words, index) { role is :fixed(_) }
+  }
+
   var roles = List<Role>(), expecting = Expecting.program
   for index, word in words {
     invariant if words[..index].all(earlier => is_assignment(earlier)) { expecting is :program }
+    invariant if awaits_program(words, index) {
+      expecting is :program | :wrapped(_) | :option_value(_)
+    }
+
+    invariant if awaits_wrapped(words, index) { expecting is :wrapped(_) | :option_value(_) }
+    invariant if is_subcommand(words, index) { expecting is not :argument }
+    invariant roles.size == index and every at, role in roles {
+      if must_not_vary(words, at) { role is :fixed(_) }
+    }
 
     if word.kind == :separator { expecting = :program }
     roles.push(match word.kind {
@@ -121,10 +194,12 @@ fn read_plain(edit expecting: Expecting, word: Word) -> Role {
 fn after_program(path: [u8]) -> Expecting {
   if wrapper_named(path) is some(wrapper) { return :wrapped(wrapper) }
   if is_among(keywords, path) { return :program }
-  if is_among(programs_with_subcommands, name_of(path)) { :subcommand } else { :argument }
+  if has_subcommands(path) { :subcommand } else { :argument }
 }
 
 fn wrapper_named(path: [u8]) -> Wrapper? { Wrapper.from_name(name_of(path).utf8_lossy()) }
+
+fn has_subcommands(path: [u8]) -> Bool { is_among(programs_with_subcommands, name_of(path)) }
 
 // A program is the same one with its folder or in quotes, as in /usr/bin/time and \time.
 fn name_of(path: [u8]) -> List<u8> { words.unquoted(path.cut_last('/').1 else path) }
