@@ -2,12 +2,12 @@
 
 ## Open questions about the spec
 - **How many positions are "a few"?** Three words, or four in a command of 8 or 9 words, or five in a longer one.
-- **What is the program of `sudo rm x`, or of `git push`?** The cautious reading is used: `sudo rm` and `sudo ls` are different programs, as are `git push` and `git pull`, and so is whatever follows `|`, `&&` or `;`.
+- **What is the program of `sudo rm x`, or of `git push`?** `sudo rm` and `sudo ls` are different programs, and so is whatever follows `|`, `&&` or `;`. `git push` and `git pull` are too, but that rule only covers one word, straight after one of the programs that README.md lists. It stops at an option, so `git -C a push` and `git -C a pull` share a pattern, as do `kubectl -n prod get pod x` and `kubectl -n prod delete pod x`. Should it go further? That would take a list of each program's options, or else `prod` could no longer be a gap.
 - **When is a combination new?** When no command anywhere in the history has the same words. Spacing doesn't count, but quoting does, so `'a'` and `a` are different values.
 
 ## Rules that must always hold
 1. I can rebuild every command in my history from its pattern, byte for byte, with its quotes and spacing.
-2. Commands that start with different programs never share a pattern.
+2. Commands that start with different programs never share a pattern. README.md says exactly which words count as programs.
 3. A combination that I've never used is labeled as new before it's printed, and one that I have used isn't.
 4. A gap offers every value that I've used there and no other, and those that went with my earlier picks come first.
 5. The command is only printed. Nothing is run, my history isn't changed, and if I back out nothing is printed.
@@ -17,7 +17,7 @@
 - In bash's history a line is a command, unless it follows a timestamp and leaves a quote, a block, a pipeline or a here-document open. Then the command runs until that's closed. If it never is, or has a `$(…)` or `<(…)` of several lines, it runs up to the next timestamp.
 - Blank lines, timestamps and, in bash's history, a CR at the end of a line aren't part of any command.
 - Commands share a pattern only if they have the same number of words, the same operators, and options (words that start with `-`) in the same places. `a|b` and `a | b` don't share one, but more or less space between words makes no difference.
-- Whatever stands between a wrapper such as `sudo` or `timeout` and the program that it runs is never a gap, apart from variables. src/roles.stet lists the wrappers, and the programs whose subcommand counts as part of them.
+- Whatever stands between a wrapper such as `sudo` or `timeout` and the program that it runs is never a gap, apart from variables and redirected files. After a wrapper's option that src/roles.stet doesn't list, the program's first argument may not be a gap either. An option's value that's a wrapper's name is taken to be that wrapper.
 - A command that was used once, or never varied, is listed as a pattern with no gaps.
 - Gaps are filled from left to right, and only with past values.
 - A filter ignores case, and its words can come in any order, but one command has to have them all.

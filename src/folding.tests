@@ -29,6 +29,31 @@ test "commands that differ in a few words are folded, and the most used come fir
   expect outlines(history) == ["3 scp _ _", "2 git push origin _", "1 git pull origin main", "1 ls"]
 }
 
+fn folded_pair(first: Str, second: Str) -> List<Text> { outlines(samples.entries([first, second])) }
+
+test "a subcommand that comes straight after its program keeps commands apart" {
+  names = "git docker podman kubectl helm terraform apt apt-get dnf yum brew npm pip pip3 cargo go"
+  program = each(names.words().list())
+  start = each("", "sudo -u bob ", "cd x && /usr/bin/")
+  expect folded_pair("{start}{program} push a", "{start}{program} pull a").size == 2
+}
+
+// NOTES.md and README.md give these limits, so change them too if a case here changes.
+test "the rule stops there, so other words that say what's done can be gaps" {
+  (first, second, outline) = each(
+    ("git -C a push", "git -C a pull", "git -C a _"),
+    ("git --no-pager log", "git --no-pager diff", "git --no-pager _"),
+    ("kubectl -n prod get pod x", "kubectl -n prod delete pod x", "kubectl -n prod _ pod x"),
+    ("docker compose up", "docker compose down", "docker compose _"),
+    ("systemctl start a", "systemctl stop a", "systemctl _ a"),
+    ("ssh web ls", "ssh web reboot", "ssh web _"),
+    ("sh -c ls", "sh -c reboot", "sh -c _"),
+    ("echo $(ls)", "echo $(id)", "echo _"),
+    ("$SUDO ls a", "$SUDO rm a", "$SUDO _ a"),
+  )
+  expect folded_pair(first, second) == ["2 {outline}"]
+}
+
 test "families with the same shape stay apart" {
   var history = List<List<u8>>()
   for host in ["web", "db"] {
