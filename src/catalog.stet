@@ -36,11 +36,18 @@ pub fn Catalog.finish(self, chosen: Pattern, values: [List<u8>]) -> Finished {
     every member in holder.commands { not member.has_words(chosen.fill(values)) }
   }
 
-  // What isn't called new is a command of the history, byte for byte.
+  // A new command is those words in the pattern's spacing, and nothing else.
+  claim if result is :new(text) {
+    text == chosen.commands[0].spaced(chosen.fill(values)) + chosen.commands[0].trailing_space
+  }
+
+  // What isn't called new is a command of the history that has those words, byte for byte.
   claim if result is :used(spellings) {
-    every spelling in spellings {
+    spellings.size > 0 and every spelling in spellings {
       any holder in @patterns {
-        any member in holder.commands { member.text == spelling.text }
+        any member in holder.commands {
+          member.text == spelling.text and member.has_words(chosen.fill(values))
+        }
       }
     }
   }

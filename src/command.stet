@@ -76,13 +76,21 @@ pub fn Command.has_words(self, texts: [List<u8>]) -> Bool {
   @words.size == texts.size and every index, word in @words { word.text == texts[index] }
 }
 
+// Each of the texts after the space that this command has before its own word there.
+pub spec fn Command.spaced(self, texts: [List<u8>]) -> [u8] {
+  range_list(0, @words.size).flat_map(index => @words[index].space + (texts.get(index) else []))
+}
+
 // Writes other words with this command's spacing. With its own words, that's the command itself.
 pub fn Command.respell(self, texts: [List<u8>]) -> List<u8> {
   require texts.size == @words.size
+  claim result == @spaced(texts) + @trailing_space
   claim if @has_words(texts) { result == @text }
 
   var line = List<u8>()
   for index, word in @words {
+    invariant line
+      == range_list(0, index).flat_map(at => @words[at].space + (texts.get(at) else []))
     invariant if @has_words(texts) { line == words.joined(@words[..index]) }
 
     line.extend(word.space)

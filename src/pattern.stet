@@ -9,6 +9,9 @@ pub fn max_gaps(word_count: Size) -> Size { (word_count / 2).clamp(3, 5) }
 pub type Pattern { pub readonly commands: List<Command>, pub readonly gaps: List<Size> }
   claim @commands.size > 0
   claim every gap in @gaps { gap < @commands[0].words.size }
+  claim every later in 0..@gaps.size {
+    every earlier in 0..later { @gaps[earlier] < @gaps[later] }
+  }
   claim every member in @commands { member.shape == @commands[0].shape }
 
   // Outside the gaps, every command has the same words.
@@ -95,6 +98,13 @@ pub fn Pattern.values_of(self, member: Command) -> List<List<u8>> {
 pub fn Pattern.fill(self, values: [List<u8>]) -> List<List<u8>> {
   require values.size == @gaps.size
   claim result.size == @commands[0].words.size
+
+  // Each value is in its own gap, and the other words are those that all the commands have.
+  claim every gap, position in @gaps { result[position] == values[gap] }
+  claim every member in @commands {
+    every position, word in member.words { @gaps.has(position) or result[position] == word.text }
+  }
+
   claim every member in @commands {
     if values == @values_of(member) { member.has_words(result) }
   }
