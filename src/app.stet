@@ -25,6 +25,77 @@ pub type App {
   pub readonly review: Review? = none,
   pub readonly outcome: Outcome? = none,
 }
+  claim every method { @catalog == old @catalog }
+
+  // Each step offers the choices for its gap, given what's selected in the steps before it.
+  claim every gap, step in @steps {
+    opened(@catalog, @patterns) is some(chosen)
+      and gap < chosen.gaps.size
+      and (every earlier in @steps[..gap] { earlier.pick() is not none })
+      and ranking.choices(chosen, picks_of(@steps[..gap])) returns _
+      and step.choices == ranking.choices(chosen, picks_of(@steps[..gap]))
+  }
+
+  // What's under review is what the selected pattern and the selected values give.
+  claim if @review is some(review) {
+    opened(@catalog, @patterns) is some(chosen)
+      and @steps.size == chosen.gaps.size
+      and (every step in @steps { step.pick() is not none })
+      and @catalog.finish(chosen, picks_of(@steps)) returns _
+      and review.finished == @catalog.finish(chosen, picks_of(@steps))
+  }
+
+  // What's accepted is what's under review.
+  claim if @outcome is some(:accepted(answer)) {
+    @review is some(review) and review.answer() returns _ and answer == review.answer()
+  }
+
+// Whatever she did to get there, the accepted command is the selected pattern with her picks in its
+// gaps, and it's marked new exactly when no command has those words.
+pub proof fn accepts_only_what_was_picked(app: App, answer: Answer, chosen: Pattern) {
+  require app.outcome == :accepted(answer), opened(app.catalog, app.patterns) == chosen
+
+  spec picks = picks_of(app.steps)
+
+  claim if answer.is_new {
+    answer.text == chosen.commands[0].spaced(chosen.fill(picks)) + chosen.commands[0].trailing_space
+  } else {
+    any holder in app.catalog.patterns {
+      any member in holder.commands {
+        member.text == answer.text and member.has_words(chosen.fill(picks))
+      }
+    }
+  }
+
+  claim answer.is_new == every holder in app.catalog.patterns {
+    every member in holder.commands { not member.has_words(chosen.fill(picks)) }
+  }
+}
+
+// A gap is only ever filled with a value that one of the pattern's commands has there.
+pub proof fn pick_was_used(app: App, chosen: Pattern, gap: Size) {
+  require opened(app.catalog, app.patterns) == chosen, gap < app.steps.size
+  require app.steps[gap].pick() is not none
+
+  claim any member in chosen.commands {
+    member.words[chosen.gaps[gap]].text == picks_of(app.steps)[gap]
+  }
+
+  step = app.steps[gap]
+  earlier = picks_of(app.steps[..gap])
+  prove earlier.size == gap
+  prove step.choices == ranking.choices(chosen, earlier)
+  prove any choice in step.choices { choice.value == picks_of(app.steps)[gap] }
+}
+
+spec fn opened(catalog: Catalog, patterns: Menu) -> Pattern? {
+  catalog.patterns.get(try patterns.current()?.item)
+}
+
+spec fn picks_of(steps: [Step]) -> [List<u8>] { steps.map(step => step.pick() else []) }
+
+// Returns the selected value, or none if nothing passes the filter.
+fn Step.pick(self) -> read List<u8>? { @choices[try @menu.current()?.item].value }
 
 pub fn App.new(take catalog: Catalog) -> App {
   // A pattern is found by any of its commands, so the filter can name a value in a gap.
@@ -36,6 +107,10 @@ pub fn App.new(take catalog: Catalog) -> App {
 
 pub fn Review.answer(self) -> Answer {
   claim result.is_new == (@finished is :new(_))
+  claim match @finished {
+    :new(text) => result.text == text
+    :used(spellings) => any spelling in spellings { spelling.text == result.text }
+  }
 
   match @finished {
     :new(text) => Answer { text, is_new: true }
@@ -43,21 +118,29 @@ pub fn Review.answer(self) -> Answer {
   }
 }
 
-// The menu that her keys go to, unless she's reviewing.
-fn App.active_menu(self) -> edit Menu {
-  if @steps.is_empty() { @patterns } else { @steps[@steps.size - 1].menu }
-}
-
 pub fn App.pattern(self) -> read Pattern? { @catalog.patterns[try @patterns.current()?.item] }
 
 // The selected value of each step. The last is left out if its menu is empty.
 pub fn App.picks(self) -> List<List<u8>> {
-  @steps.filter_map(step => step.choices[try step.menu.current()?.item].value)
+  claim if every step in @steps { step.pick() is not none } { result == picks_of(@steps) }
+
+  @steps.filter_map(step => step.pick())
 }
 
-pub fn App.set_filter(edit self, filter: Str) { @active_menu().set_filter(filter) }
+// Only the latest menu can change, and none can while she's reviewing.
+pub fn App.set_filter(edit self, filter: Str) {
+  if @review is not none { return }
+  if edit @steps.last() is some(step) {
+    step.menu.set_filter(filter)
+  } else {
+    @patterns.set_filter(filter)
+  }
+}
 
-pub fn App.select(edit self, row: Size) { @active_menu().select(row) }
+pub fn App.select(edit self, row: Size) {
+  if @review is not none { return }
+  if edit @steps.last() is some(step) { step.menu.select(row) } else { @patterns.select(row) }
+}
 
 // Takes what's selected, and goes on to the next gap, to the review, or to the end.
 pub fn App.accept(edit self) {
@@ -65,13 +148,21 @@ pub fn App.accept(edit self) {
   claim @outcome
     == if old @review is some(review) { :accepted(review.answer()) } else { old @outcome }
 
+  // Enter changes no selection, and always goes on if there is one.
+  claim @patterns == old @patterns and (old @steps).is_prefix_of(@steps)
+  claim if opened(@catalog, @patterns) is not none
+      and every step in old @steps { step.pick() is not none } {
+    @review is not none or @steps.size == (old @steps).size + 1
+  }
+
   if @review is some(review) {
     @outcome = :accepted(review.answer())
     return
   }
 
-  if @active_menu().current() is none { return }
-  chosen = @pattern() else panic("a pattern stays selected while it's open")
+  chosen = @pattern() else return
+  if @steps.last() is some(step) and step.pick() is none { return }
+  prove every step in @steps { step.pick() is not none }
   picks = @picks()
   if picks.size == chosen.gaps.size {
     @review = Review { finished: @catalog.finish(chosen, picks) }
@@ -83,10 +174,12 @@ pub fn App.accept(edit self) {
 }
 
 pub fn App.go_back(edit self) {
+  if @outcome is not none { return }
   if @review is not none { @review = none } else if @steps.pop() is none { @outcome = :abandoned }
 }
 
 pub fn App.next_spelling(edit self) {
+  if @outcome is not none { return }
   if edit @review is some(review) and review.finished is :used(spellings) {
     review.spelling = (review.spelling + 1) % spellings.size
   }

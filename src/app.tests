@@ -33,3 +33,17 @@ test "every command can be reached through the menus, exactly as it was typed" (
 
   expect reached == Set.of(history)
 }
+
+test "the picks can't change under a review, nor the review once it's accepted" {
+  var app = App.new(Catalog.new(samples.entries(["ssh a", "ssh b"])))
+  for _ in 0..2 { app.accept() }
+  reviewing = app
+  app.select(1)
+  app.set_filter("a")
+  expect app == reviewing
+
+  app.accept()
+  accepted = app
+  app.go_back()
+  expect app == accepted and app.outcome == :accepted(Answer { text: "ssh b".bytes, is_new: false })
+}
