@@ -7,13 +7,16 @@ import screen_io { ScreenIo }
 import settings
 import terminal
 import extra/term_ui as ui
-import ./app { Answer, App }
+import ./app { App }
 import ./catalog { Catalog }
 import ./history
 import ./view
 
 // The command is only ever printed.
 claim never uses programs
+
+// Nothing reaches standard output but the help, the screen and the chosen command.
+claim never uses Stdout except [cli.read, cli.report, run_on_screen, print]
 
 // Picks a command from your shell history, and prints it without running it.
 data Options {
@@ -25,6 +28,8 @@ Options is cli.Cli { file as "FILE", shell as "--shell" }
 
 // How long the program has to finish after a signal such as SIGTERM.
 const time_to_stop = 5s
+
+const new_label: LogLine = "histpick: NEW: you have never used this combination"
 
 const exit_nothing_chosen: u8 = 1
 const exit_trouble: u8 = 2
@@ -66,19 +71,40 @@ fn run_on_screen(edit app: App) -> ui.Ending {
 
 // The label is repeated here, since the screen is gone by now, and keys that were typed ahead may
 // have rushed past it.
-fn print(answer: Answer) {
+fn print(app: App) {
+  // Only an accepted command is written. A new one has had the label first, and a used one never
+  // has.
   claim before io.write_stdout(_) {
-    if answer.is_new { Log.line called }
+    app.outcome is some(:accepted(answer))
+      and if answer.is_new {
+        any Log.line(message) returned _ { message == new_label }
+      } else {
+        Log.line never called
+      }
   }
 
-  if answer.is_new {
-    Log.line("histpick: NEW: you have never used this combination")
+  claim if succeeds and app.outcome is some(:accepted(answer)) {
+    io.printed() == answer.text + ['\n']
   }
+
+  some(:accepted(answer)) = app.outcome else return
+  if answer.is_new { Log.line(new_label) }
 
   io.write_stdout(concat([answer.text, "\n"]))
 }
 
 fn main() -> u8 {
+  // A command is printed once at most, and not after Ctrl-C or a signal.
+  claim print.calls.size <= 1
+  claim before print(_) { last run_on_screen returned :quit }
+
+  // Whatever is printed without the label is a command that was read from the history.
+  claim before print(app) {
+    any read_history returned entries {
+      app.outcome is some(:accepted(answer)) and (answer.is_new or entries.has(answer.text))
+    }
+  }
+
   options = cli.read<Options>("histpick") catch e { return cli.report(e) }
   commands = read_history(options) catch e {
     return io.report(exit_trouble, "histpick: can't read the history: {e}")
@@ -94,8 +120,8 @@ fn main() -> u8 {
   }
 
   if ending is :interrupted { return exit_interrupted }
-  some(:accepted(answer)) = app.outcome else return exit_nothing_chosen
-  print(answer) catch e {
+  if app.outcome is not some(:accepted(_)) { return exit_nothing_chosen }
+  print(app) catch e {
     return io.report(exit_trouble, "histpick: can't print the command: {e}")
   }
 
