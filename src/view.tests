@@ -129,15 +129,33 @@ test "whatever keys are pressed, what's accepted was shown, with the right label
       + [:key(:char('b'), :plain), :key(:char('2'), :plain), :key(:backspace, :plain)]
     player.session.send_event(events[choice % events.size])
     next_screen = player.press("")
-    if player.app.outcome is some(:accepted(answer)) {
-      text = answer.text.utf8_lossy()
-      expect screen.contains(text.trim()) and answer.is_new == screen.contains("NEW")
-      expect answer.is_new == not history.has(text)
-    }
-
-    if player.session.has_quit() { return }
+    if player.session.has_quit() { break }
     screen = next_screen
   }
+
+  // Drawn keys seldom get to the end, so clear any filter that hides everything, and go on.
+  for _ in 0..50 {
+    if player.session.has_quit() { break }
+    next_screen = player.press(if screen.contains("Nothing matches") { "\x05\x7f" } else { "\r" })
+    if not player.session.has_quit() { screen = next_screen }
+  }
+
+  if player.app.outcome is some(:accepted(answer)) {
+    text = answer.text.utf8_lossy()
+    expect screen.contains(text.trim()) and answer.is_new == screen.contains("NEW")
+    expect answer.is_new == not history.has(text)
+  }
+}
+
+test "the values that she finds by name are the ones in the command" {
+  (file, file_filter) = each(("app.tgz", "app"), ("'My Notes.txt'", "notes"))
+  target = each("web1:/srv", "web2:/srv", "backup:/home")
+  text = "scp {file} {target}"
+  var player = Player.new(history)
+  screen = player.press("scp\r{file_filter}\r{target}\r")
+  expect screen.contains(text) and screen.contains("NEW") == not history.has(text)
+  _ = player.press("\r")
+  expect player.has_accepted(text, is_new: not history.has(text))
 }
 
 test "a screen of any size can be drawn" (columns: u8, rows: u8) {
