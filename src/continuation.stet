@@ -35,6 +35,8 @@ table place_after(first_word: Str) -> Place {
 // Returns how many of the lines belong to the command that the first begins, or none if it isn't
 // seen to end before the last.
 pub fn line_count(lines: [[u8]]) -> Size? {
+  claim if result is some(count) { 1 <= count <= lines.size }
+
   text = lines.join("\n")
   var scanner = Scanner {}, read = List<Word>(), at = 0
   loop {
@@ -45,7 +47,9 @@ pub fn line_count(lines: [[u8]]) -> Size? {
     if word.text == "\n" {
       for document in replace(edit scanner.documents, []) { at += try document.size_in(text[at..]) }
       if scanner.closers.is_empty() and not scanner.needs_command {
-        return text[..at].count(byte => byte == '\n')
+        count = text[..at].count(byte => byte == '\n')
+        if not (1 <= count <= lines.size) { panic("the lines have no breaks of their own") }
+        return count
       }
     }
 

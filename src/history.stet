@@ -29,14 +29,27 @@ pub fn guess_shell(path: Str, file: [u8]) -> Shell {
   if is_zsh { :zsh } else { :bash }
 }
 
+spec fn one_per_line(texts: [[u8]]) -> [u8] { texts.flat_map(text => text + ['\n']) }
+
 // Only a command that follows a timestamp can have several lines. Elsewhere, one stray quote could
 // swallow the rest of the history.
 fn bash_commands(lines: [[u8]]) -> List<List<u8>> {
+  // Wherever the commands are taken to end, they hold each line but the timestamps, once and in
+  // order.
+  claim one_per_line(result) == one_per_line(lines.filter(line => not is_bash_time(line)))
+
   var commands = List<List<u8>>(), at = 0
   while at < lines.size {
+    invariant 0 <= at <= lines.size
+    invariant one_per_line(commands)
+      == one_per_line(lines[..at].filter(line => not is_bash_time(line)))
+
     var end = at + 1
     if not is_bash_time(lines[at]) {
       if at > 0 and is_bash_time(lines[at - 1]) { end = at + timed_line_count(lines[at..]) }
+      proof joins_lines(lines[at..end])
+      prove lines[..end] == lines[..at] + lines[at..end]
+      prove lines[at..end].filter(line => not is_bash_time(line)) == lines[at..end]
       commands.push(lines[at..end].join("\n"))
     }
 
@@ -46,9 +59,19 @@ fn bash_commands(lines: [[u8]]) -> List<List<u8>> {
   commands
 }
 
+proof fn joins_lines(lines: [[u8]]) {
+  require lines.size > 0
+  claim lines.join("\n") + ['\n'] == one_per_line(lines)
+
+  if lines.size > 1 { joins_lines(lines[..lines.size - 1]) }
+}
+
 // A session that saves no timestamps adds its lines after another's last one, so the lines up to
 // the next timestamp are only taken to be one command if it can't be seen to end sooner.
 fn timed_line_count(lines: [[u8]]) -> Size {
+  proved require lines.size > 0 and not is_bash_time(lines[0])
+  claim 1 <= result <= lines.size and every line in lines[..result] { not is_bash_time(line) }
+
   var count = lines.find_where(line => is_bash_time(line)) else lines.size
   while count > 1 and lines[count - 1].is_empty() { count -= 1 }
   if count == 1 { 1 } else { continuation.line_count(lines[..count]) else count }
