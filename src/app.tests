@@ -35,7 +35,7 @@ test "every command can be reached through the menus, exactly as it was typed" (
 }
 
 test "the picks can't change under a review, nor the review once it's accepted" {
-  var app = App.new(Catalog.new(samples.entries(["ssh a", "ssh b"])))
+  var app = App.new(Catalog.new(samples.entries(["ssh a", "ssh  b", "ssh b"])))
   for _ in 0..2 { app.accept() }
   reviewing = app
   app.select(1)
@@ -44,6 +44,7 @@ test "the picks can't change under a review, nor the review once it's accepted" 
 
   app.accept()
   accepted = app
+  app.next_spelling()
   app.go_back()
   expect app == accepted and app.outcome == :accepted(Answer { text: "ssh b".bytes, is_new: false })
 }

@@ -247,3 +247,31 @@ test "each simple command in each two frames ends just where it should" {
 fn frame_or_none(pick: Int) -> u8? {
   if pick < bash_frames.size { u8(pick) } else { none }
 }
+
+test "whatever follows a timestamp, no byte of it is lost" (picks: List<u8>) {
+  pieces: List<Text> = [
+    "\n",
+    "\n",
+    " ",
+    "(",
+    ")",
+    "'",
+    "$(",
+    "<<",
+    "<<-",
+    "|",
+    "\\",
+    "#",
+    "if ",
+    "fi",
+    "\{ ",
+    "}",
+    "a",
+    "=",
+  ]
+  text = picks.map(pick => pieces[pick % pieces.size]).join("")
+  expect ink(parsed("#1\n{text}").join("")) == ink(text)
+}
+
+// Backslashes are left out too, since a command of nothing but continued lines is blank.
+fn ink(text: Str) -> List<u8> { text.bytes.filter(byte => byte is not ' ' | '\n' | '\\') }

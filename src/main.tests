@@ -77,6 +77,16 @@ test "it says so if there's no terminal" {
   expect pick("ls\n", []) == 2 and Log.lines.any(line => line.contains("can't use the terminal"))
 }
 
+test "a wrong option prints no command" {
+  Env.arguments = ["--shell", "fish", "history"]
+  expect pick("ls\n", []) == 2 and Stdout.out.is_empty()
+}
+
+test "Ctrl-C on the review prints nothing, and nor does Esc all the way back" {
+  (keys, code) = each((["\r", "\x03", ""], 130), (["\r", "\x1b", "\x1b"], 1))
+  expect pick("ls\n", keys) == code and printed().is_empty()
+}
+
 test "it says so if the history is missing" {
   run_as_written()
   expect main() == 2 and Log.lines.any(line => line.contains("can't read the history"))

@@ -53,6 +53,14 @@ test "the command is shown as it's put together, and its companions come first" 
   expect screen.contains("1 all backup:/home") and screen.contains("2 none web1:/srv")
 }
 
+test "a value that went with some of the picks says how many" {
+  var player = Player.new(["x a b both", "x a b both", "x a d some", "x c d never"])
+  screen = player.press("\r\r\r")
+  expect screen.contains("2 all both")
+    and screen.contains("1 1 of 2 some")
+    and screen.contains("1 none never")
+}
+
 test "a used command is reviewed, and then accepted" {
   var player = Player.new(history)
   screen = player.press("\r\r\r")

@@ -11,3 +11,13 @@ picker = Picker("history")
 picker.press(b"", until=b"touch")
 assert picker.finish(b"\r\r") == (0, b"touch  'caf\xe9 1'\n", b"")
 assert os.listdir(b".") == [b"history"], "the command was run"
+with open("history", "rb") as file:
+    assert file.read() == b"touch  'caf\xe9 1'\n", "the history was changed"
+
+# A command that nobody received isn't reported as printed.
+picker = Picker("history")
+picker.press(b"", until=b"touch")
+picker.process.stdout.close()
+picker.press(b"\r\r", until=b"\x1b[?1049l")
+assert picker.process.wait(timeout=60) == 2
+assert b"can't print the command" in picker.process.stderr.read()
