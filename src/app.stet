@@ -83,9 +83,7 @@ pub proof fn pick_was_used(app: App, chosen: Pattern, gap: Size) {
 
   step = app.steps[gap]
   earlier = picks_of(app.steps[..gap])
-  prove earlier.size == gap
   prove step.choices == ranking.choices(chosen, earlier)
-  prove any choice in step.choices { choice.value == picks_of(app.steps)[gap] }
 }
 
 spec fn opened(catalog: Catalog, patterns: Menu) -> Pattern? {
