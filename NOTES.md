@@ -4,7 +4,7 @@
 - **How many positions are "a few"?** Three words, or four in a command of 8 or 9 words, or five in a longer one.
 - **What is the program of `sudo rm x`, or of `git push`?** `sudo rm` and `sudo ls` are different programs, and so is whatever follows `|`, `&&` or `;`. `git push` and `git pull` are too, but that rule only covers one word, straight after one of the programs that README.md lists. It stops at an option, so `git -C a push` and `git -C a pull` share a pattern, as do `kubectl -n prod get pod x` and `kubectl -n prod delete pod x`. Should it go further? That would take a list of each program's options, or else `prod` could no longer be a gap.
 - **When is a combination new?** When no command anywhere in the history has the same words. Spacing doesn't count, but quoting does, so `'a'` and `a` are different values.
-- **What is a command, where the file can't say?** Some different histories are saved as the same bytes, and rule 1 is about the reading that the shell itself would choose. Without timestamps, each line of a longer bash command is a command. A bash line such as `#42` is a timestamp. Without times, a zsh command that starts with `\:` loses its backslash.
+- **What is a command, where the file can't say?** Some different histories are saved as the same bytes, so one reading has to be chosen. Without timestamps, each line of a longer bash command is a command. A bash line such as `#42` is a timestamp. Without times, a zsh command that starts with `\:` loses its backslash.
 
 ## Rules that must always hold
 1. I can rebuild every command in my history from its pattern, byte for byte, with its quotes and spacing.
