@@ -64,6 +64,18 @@ test "families with the same shape stay apart" {
   expect outlines(history) == ["2 ssh _ du -d 1 /var", "2 ssh _ tail -n 9 log"]
 }
 
+test "two families that share their usual host and file stay whole" {
+  var history = List<List<u8>>()
+  for login in ["-P 22 -i prod.pem", "-P 2222 -i stage.pem"] {
+    for rest in ["a.tgz web1:", "a.tgz web2:", "b.tgz web1:", "c.tgz web3:"] {
+      history.push(concat(["scp {login} {rest}"]))
+    }
+  }
+
+  expect outlines(history).sorted()
+    == ["4 scp -P 22 -i prod.pem _ _", "4 scp -P 2222 -i stage.pem _ _"]
+}
+
 test "an oddity doesn't split a family, wherever it comes" {
   var history =
     samples.entries(["x a b c h1 f1", "x a b c h1 f2", "x a b c h2 f1", "x a b c h2 f2"])
