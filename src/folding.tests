@@ -76,6 +76,44 @@ test "two families that share their usual host and file stay whole" {
     == ["4 scp -P 22 -i prod.pem _ _", "4 scp -P 2222 -i stage.pem _ _"]
 }
 
+type Family = Int where 0 <= it < 3
+type Value = Int where 0 <= it < 8
+
+data Use { family: Family, host: Value, file: Value }
+
+// Any two families differ in as few words as a family's own commands do.
+const layouts: List<Text> = [
+  "scp -P FAMILY -i FAMILY.pem FILE HOST",
+  "ssh HOST tail FAMILY FILE FAMILY.out",
+  "cp FILE HOST -S FAMILY -t FAMILY.d",
+]
+
+fn in_layout(layout: Str, family: Int, host: Str, file: Str) -> Text {
+  layout.replace("FAMILY", "{family}").replace("HOST", host).replace("FILE", file)
+}
+
+test "a command that's typed with many hosts and files is one pattern, whichever were used most" (
+  uses: List<Use>,
+) {
+  layout = each(layouts)
+  family_count = each(2, 3)
+
+  // Each family has had every host and every file. What's drawn is how else they were paired.
+  var all_uses = uses.filter(use => use.family < family_count)
+  for family in 0..family_count {
+    for value in 0..8 { all_uses.push(Use { family, host: value, file: value }) }
+  }
+
+  history = all_uses.map(
+    use => in_layout(layout, use.family, "host{use.host}", "file{use.file}").into_bytes()
+  )
+  expected = List.filled_by(family_count, family => {
+    "{all_uses.count(use => use.family == family)} {in_layout(layout, family, "_", "_")}"
+  })
+
+  expect outlines(history).sorted() == expected.sorted()
+}
+
 test "an oddity doesn't split a family, wherever it comes" {
   var history =
     samples.entries(["x a b c h1 f1", "x a b c h1 f2", "x a b c h2 f1", "x a b c h2 f2"])
