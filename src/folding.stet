@@ -1,10 +1,13 @@
 // Sorts commands into patterns. Each command joins the pattern in which it opens the fewest gaps,
 // or else starts one.
-import ./command { Command }
+import ./command { Command, Usage }
 import ./pattern { Pattern }
 
 // A word at a position.
 data Cell { position: Size, text: List<u8> }
+
+// How many different commands have a cell, and how much they were used.
+data Tally { commands: Int = 0, usage: Usage = Usage {} }
 
 // Finds the patterns that a command might join, so that thousands of unrelated commands aren't all
 // compared with each other. Cells are numbered, since numbers are much quicker to compare.
@@ -84,17 +87,41 @@ fn closest(patterns: [Pattern], candidates: [Size], next: Command) -> Size? {
   best?.1
 }
 
-// Puts the commands with the commonest words first. Otherwise an oddity that came early could use
-// up a pattern's gaps, and split the family that it resembles.
+// A pattern's gaps go to the first words that differ, so this order decides what they are. It's a
+// dictionary's, starting at the position that varies least, with the commonest words first. So each
+// family's commands come together and open its own gaps, before a relative or an oddity can.
 fn typical_first(commands: [Command]) -> List<Command> {
   claim is_permutation(result, commands)
 
-  var counts = Map<Cell, Int>()
+  var tallies = Map<Cell, Tally>()
   for counted in commands {
-    for cell in cells(counted) { counts.increment(cell) }
+    for cell in cells(counted) { tallies.get_or_insert(cell, Tally {}).add(counted) }
   }
 
-  commands.sorted_by(next => (-cells(next).sum(cell => counts[cell]), next.usage.order()))
+  positions = steadiest_first(tallies)
+  commands.sorted_by(next => {
+    own = cells(next)
+    (positions.map(position => tallies[own[position]].order()), next.usage.order())
+  })
+}
+
+fn Tally.add(edit self, counted: Command) {
+  @commands += 1
+  @usage = @usage.plus(counted.usage)
+}
+
+// No two words at one position tie, since no command was the latest use of both.
+fn Tally.order(self) -> (Int, (Int, Int)) { (-@commands, @usage.order()) }
+
+// Returns the positions at which the commands vary, by how many pairs of them agree there.
+fn steadiest_first(tallies: Map<Cell, Tally>) -> List<Size> {
+  var pairs = Map<Size, Int>(), varying = Set<Size>()
+  for cell, tally in tallies {
+    if pairs.has(cell.position) { varying.add(cell.position) }
+    pairs.get_or_insert(cell.position, 0) += tally.commands * tally.commands
+  }
+
+  varying.keys().sorted_by(position => (-pairs[position], position))
 }
 
 fn cells(of: Command) -> List<Cell> {
