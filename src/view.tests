@@ -61,6 +61,26 @@ test "a value that went with some of the picks says how many" {
     and screen.contains("1 none never")
 }
 
+test "a command that fits two patterns lends its values to both" {
+  var player = Player.new([
+    "scp -P 80 -i old.pem b.tgz web:",
+    "scp -P 2222 -i old.pem c.tgz mail:",
+    "scp -P 22 -i new.pem c.tgz db:",
+    "scp -P 22 -i old.pem a.tgz mail:",
+    "scp -P 22 -i own.pem a.tgz db:",
+  ])
+  screen = player.press("")
+  expect screen.contains("3 scp -P 22 -i ‹1› ‹2› ‹3›")
+    and screen.contains("2 scp -P ‹1› -i old.pem ‹2› ‹3›")
+
+  expect player.press("{down}\r").contains("3 of 3")
+  expect player.press("\r").contains("1 all a.tgz")
+  expect player.press("\r").contains("1 all mail:")
+  expect player.press("\r").contains("Used 1 time before")
+  _ = player.press("\r")
+  expect player.has_accepted("scp -P 22 -i old.pem a.tgz mail:", is_new: false)
+}
+
 test "a used command is reviewed, and then accepted" {
   var player = Player.new(history)
   screen = player.press("\r\r\r")
