@@ -4,6 +4,7 @@
 // filter and selection while she's further on, so the selections are her picks, and going back
 // finds them as she left them.
 import ./catalog { Catalog, Finished }
+import ./command { Command }
 import ./display
 import ./menu { Menu }
 import ./pattern { Pattern }
@@ -84,6 +85,27 @@ pub proof fn pick_was_used(app: App, chosen: Pattern, gap: Size) {
   step = app.steps[gap]
   earlier = picks_of(app.steps[..gap])
   prove step.choices == ranking.choices(chosen, earlier)
+}
+
+// If she has ever typed the selected pattern with certain values, each gap offers its one, with
+// credit for the picks that agree with them. It makes no difference where that command was folded.
+pub proof fn offers_what_was_used(
+  app: App,
+  chosen: Pattern,
+  gap: Size,
+  holder: Pattern,
+  typed: Command,
+  values: [List<u8>],
+) {
+  require opened(app.catalog, app.patterns) == chosen, gap < app.steps.size
+  require app.catalog.patterns.has(holder), holder.commands.has(typed)
+  require values.size == chosen.gaps.size, typed.has_words(chosen.fill(values))
+  require typed.shape == chosen.commands[0].shape
+
+  claim any choice in app.steps[gap].choices {
+    choice.value == values[gap]
+      and choice.shared_picks >= ranking.picks_in(typed, chosen.gaps, picks_of(app.steps[..gap]))
+  }
 }
 
 spec fn opened(catalog: Catalog, patterns: Menu) -> Pattern? {
