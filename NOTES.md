@@ -20,6 +20,7 @@
 - Commands share a pattern only if they have the same number of words, the same operators, and options (words that start with `-`) in the same places. `a|b` and `a | b` don't share one, but more or less space between words makes no difference.
 - Whatever stands between a wrapper such as `sudo` or `timeout` and the program that it runs is never a gap, apart from variables and redirected files. After a wrapper's option that src/roles.stet doesn't list, the program's first argument may not be a gap either. An option's value that's a wrapper's name is taken to be that wrapper.
 - Where more than a few words vary among similar commands, the ones that vary most become the gaps. So if one host is in most of them, it may get a pattern of its own.
+- A command can fit two patterns. Both offer its values, but only one counts it in its uses, and is found by its words.
 - A command that was used once, or never varied, is listed as a pattern with no gaps.
 - Gaps are filled from left to right, and only with past values.
 - A filter ignores case, and its words can come in any order, but one command has to have them all.

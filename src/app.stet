@@ -33,8 +33,8 @@ pub type App {
     opened(@catalog, @patterns) is some(chosen)
       and gap < chosen.gaps.size
       and (every earlier in @steps[..gap] { earlier.pick() is not none })
-      and ranking.choices(chosen, picks_of(@steps[..gap])) returns _
-      and step.choices == ranking.choices(chosen, picks_of(@steps[..gap]))
+      and @catalog.choices(chosen, picks_of(@steps[..gap])) returns _
+      and step.choices == @catalog.choices(chosen, picks_of(@steps[..gap]))
   }
 
   // What's under review is what the selected pattern and the selected values give.
@@ -73,18 +73,21 @@ pub proof fn accepts_only_what_was_picked(app: App, answer: Answer, chosen: Patt
   }
 }
 
-// A gap is only ever filled with a value that one of the pattern's commands has there.
+// A gap is only ever filled with a value that she has used there, in a command that fits the
+// pattern.
 pub proof fn pick_was_used(app: App, chosen: Pattern, gap: Size) {
   require opened(app.catalog, app.patterns) == chosen, gap < app.steps.size
   require app.steps[gap].pick() is not none
 
-  claim any member in chosen.commands {
-    member.words[chosen.gaps[gap]].text == picks_of(app.steps)[gap]
+  claim any holder in app.catalog.patterns {
+    any member in holder.commands {
+      chosen.fits(member) and member.words[chosen.gaps[gap]].text == picks_of(app.steps)[gap]
+    }
   }
 
   step = app.steps[gap]
   earlier = picks_of(app.steps[..gap])
-  prove step.choices == ranking.choices(chosen, earlier)
+  prove step.choices == app.catalog.choices(chosen, earlier)
 }
 
 // If she has ever typed the selected pattern with certain values, each gap offers its one, with
@@ -106,6 +109,10 @@ pub proof fn offers_what_was_used(
     choice.value == values[gap]
       and choice.shared_picks >= ranking.picks_in(typed, chosen.gaps, picks_of(app.steps[..gap]))
   }
+
+  prove chosen.fits(typed)
+  prove typed.words[chosen.gaps[gap]].text == values[gap]
+  prove app.steps[gap].choices == app.catalog.choices(chosen, picks_of(app.steps[..gap]))
 }
 
 spec fn opened(catalog: Catalog, patterns: Menu) -> Pattern? {
@@ -187,7 +194,7 @@ pub fn App.accept(edit self) {
   if picks.size == chosen.gaps.size {
     @review = Review { finished: @catalog.finish(chosen, picks) }
   } else {
-    choices = ranking.choices(chosen, picks)
+    choices = @catalog.choices(chosen, picks)
     menu = Menu.new(choices.map(choice => [display.text(choice.value)]))
     @steps.push(Step { choices, menu })
   }

@@ -2,6 +2,7 @@
 import ./command { Command, Usage }
 import ./folding
 import ./pattern { Pattern }
+import ./ranking { Choice }
 
 // The most used patterns come first.
 pub type Catalog { pub readonly patterns: List<Pattern> }
@@ -27,7 +28,57 @@ pub fn Catalog.new(entries: [List<u8>]) -> Catalog {
   Catalog { patterns: folding.fold(command.all_distinct(entries)) }
 }
 
-// Fills the gaps. The whole history is searched for the result, since two patterns can overlap.
+// Returns the choices for the next gap. They come from the whole history, since two patterns can
+// overlap, and a command is only folded into one.
+pub fn Catalog.choices(self, chosen: Pattern, picks: [List<u8>]) -> List<Choice> {
+  require picks.size < chosen.gaps.size
+  spec position = chosen.gaps[picks.size]
+
+  // Every command that fits the pattern offers its value, with credit for the picks that it has.
+  claim every holder in @patterns {
+    every member in holder.commands {
+      if chosen.fits(member) {
+        any choice in result {
+          choice.value == member.words[position].text
+            and choice.shared_picks >= ranking.picks_in(member, chosen.gaps, picks)
+        }
+      }
+    }
+  }
+
+  // No value or credit comes from anywhere else.
+  claim every choice in result {
+    any holder in @patterns {
+      any member in holder.commands {
+        chosen.fits(member)
+          and choice.value == member.words[position].text
+          and choice.shared_picks == ranking.picks_in(member, chosen.gaps, picks)
+      }
+    }
+  }
+
+  claim every later in 0..result.size {
+    every earlier in 0..later { result[earlier].shared_picks >= result[later].shared_picks }
+  }
+
+  ranking.choices(@commands_fitting(chosen), chosen.gaps, picks)
+}
+
+fn Catalog.commands_fitting(self, chosen: Pattern) -> List<Command> {
+  claim every holder in @patterns {
+    every member in holder.commands {
+      if chosen.fits(member) { result.has(member) }
+    }
+  }
+
+  claim every member in result {
+    chosen.fits(member) and any holder in @patterns { holder.commands.has(member) }
+  }
+
+  @patterns.flat_map(holder => holder.commands.filter(member => chosen.fits(member)))
+}
+
+// Fills the gaps. The whole history is searched for the result too.
 pub fn Catalog.finish(self, chosen: Pattern, values: [List<u8>]) -> Finished {
   require values.size == chosen.gaps.size
 

@@ -55,6 +55,13 @@ pub fn Pattern.usage(self) -> Usage {
   total
 }
 
+// Whether `other` is this pattern with its gaps filled, wherever that command was folded.
+pub fn Pattern.fits(self, other: Command) -> Bool {
+  other.words.size == @model().words.size
+    and (every position in 0..other.words.size { not @opens_gap(other, position) })
+    and other.shape == @model().shape
+}
+
 // Returns how many more gaps `other` would open, or none if it doesn't belong here.
 pub fn Pattern.cost_of(self, other: Command) -> Size? {
   claim if result is not none { other.shape == @commands[0].shape }

@@ -1,6 +1,5 @@
 // The values that can go in a gap, with those that accompanied the earlier picks first.
 import ./command { Command, Usage }
-import ./pattern { Pattern }
 
 // `shared_picks` is the largest number of the earlier picks that one command had along with this
 // value, and `usage` covers the commands that had that many.
@@ -11,24 +10,28 @@ pub spec fn picks_in(member: Command, gaps: [Size], picks: [List<u8>]) -> Int {
   range_list(0, picks.size).count(gap => member.words[gaps[gap]].text == picks[gap])
 }
 
-// Returns the choices for the gap that follows those that `picks` fill.
-pub fn choices(chosen: Pattern, picks: [List<u8>]) -> List<Choice> {
-  require picks.size < chosen.gaps.size
-  spec position = chosen.gaps[picks.size]
+// Returns what the commands have in the gap that follows those that `picks` fill.
+pub fn choices(commands: [Command], gaps: [Size], picks: [List<u8>]) -> List<Choice> {
+  require picks.size < gaps.size
+  proved require every member in commands {
+    every gap in gaps { gap < member.words.size }
+  }
+
+  spec position = gaps[picks.size]
 
   // Every value that was used is offered, with credit for all the picks that it accompanied.
-  claim every member in chosen.commands {
+  claim every member in commands {
     any choice in result {
       choice.value == member.words[position].text
-        and choice.shared_picks >= picks_in(member, chosen.gaps, picks)
+        and choice.shared_picks >= picks_in(member, gaps, picks)
     }
   }
 
   // No value is made up, and nor is any credit.
   claim every choice in result {
-    any member in chosen.commands {
+    any member in commands {
       choice.value == member.words[position].text
-        and choice.shared_picks == picks_in(member, chosen.gaps, picks)
+        and choice.shared_picks == picks_in(member, gaps, picks)
     }
   }
 
@@ -37,21 +40,20 @@ pub fn choices(chosen: Pattern, picks: [List<u8>]) -> List<Choice> {
   }
 
   var best = Map<List<u8>, Choice>()
-  for done, member in chosen.commands {
-    invariant every seen in chosen.commands[..done] {
+  for done, member in commands {
+    invariant every seen in commands[..done] {
       best.get(seen.words[position].text) is some(choice)
-        and choice.shared_picks >= picks_in(seen, chosen.gaps, picks)
+        and choice.shared_picks >= picks_in(seen, gaps, picks)
     }
 
     invariant every value, choice in best {
-      choice.value == value and any seen in chosen.commands {
-        value == seen.words[position].text
-          and choice.shared_picks == picks_in(seen, chosen.gaps, picks)
+      choice.value == value and any seen in commands {
+        value == seen.words[position].text and choice.shared_picks == picks_in(seen, gaps, picks)
       }
     }
 
-    value = member.words[chosen.gaps[picks.size]].text
-    shared_picks = count_picks(member, chosen.gaps, picks)
+    value = member.words[gaps[picks.size]].text
+    shared_picks = count_picks(member, gaps, picks)
     found = Choice { value, shared_picks, usage: member.usage }
     best[value] = if best.get(value) is some(earlier) { combine(earlier, found) } else { found }
   }

@@ -3,8 +3,8 @@ import ./samples { Sample }
 
 // Shows each choice with the picks that it shares, and its uses.
 fn ranked(history: [Str], picks: [Str]) -> List<Text> {
-  chosen = Catalog.new(samples.entries(history)).patterns[0]
-  choices(chosen, samples.entries(picks))
+  catalog = Catalog.new(samples.entries(history))
+  catalog.choices(catalog.patterns[0], samples.entries(picks))
     .map(choice => "{choice.value.utf8_lossy()} {choice.shared_picks} {choice.usage.count}")
 }
 
@@ -33,7 +33,7 @@ test "no value is offered twice, and the top choices lead to a used command" (li
   for chosen in catalog.patterns {
     var picks = List<List<u8>>()
     while picks.size < chosen.gaps.size {
-      values = choices(chosen, picks).map(choice => choice.value)
+      values = catalog.choices(chosen, picks).map(choice => choice.value)
       expect Set.of(values).size == values.size
       picks.push(values[0])
     }
