@@ -24,6 +24,11 @@ test "each spacing that was used is offered, with the pattern's own and the comm
   expect finished(history, ["a"]) == ["1: ls a|wc", "2: ls a | wc"]
 }
 
+test "a line that was continued straight after a word is only another spacing" {
+  history = ["scp a.txt\\\n  web:", "scp a.txt db:", "scp b.txt db:"]
+  expect finished(history, ["a.txt", "web:"]) == ["1: {history[0]}"]
+}
+
 test "a combination that was used in another pattern isn't new" {
   history = ["cp a x|wc", "cp b y|wc", "cp a y | wc"]
   expect finished(history, ["a", "y"]) == ["1: cp a y | wc"]
