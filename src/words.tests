@@ -64,6 +64,42 @@ test "any bytes are split without loss, into words that aren't empty" (choices: 
   expect parts.words.all(word => not word.text.is_empty())
 }
 
+// A drawn word, and the space that follows it.
+data SpacedWord { pick: u8, space: [u8?; 3] }
+
+const plain_words: List<Text> = [
+  "a",
+  "2",
+  "then",
+  "'b c'",
+  `d\ `,
+  `e\\`,
+  "$(f)",
+  "g\\\nh",
+  "'\\\n'",
+]
+
+const operators: List<Text> = ["|", "&&", ";", ")", "\n"]
+const spaces: List<Text> = [" ", "\t", "\\\n"]
+
+test "however a command is spaced or continued, it has the same words" (drawn: List<SpacedWord>) {
+  choices = plain_words + operators
+  expected = drawn.map(word => choices[word.pick % choices.size])
+  var line = "", has_blank = true
+  for at, word in drawn {
+    // A continued line doesn't part two words by itself, unless just one of them is an operator.
+    if not has_blank and operators.has(expected[at - 1]) == operators.has(expected[at]) {
+      line.add(" ")
+    }
+
+    space = word.space.filter_map(pick => pick).map(pick => spaces[pick % spaces.size]).join("")
+    line.add(expected[at] + space)
+    has_blank = space.has(' ') or space.has('\t')
+  }
+
+  expect texts(line) == expected
+}
+
 test "words that another library has quoted are found again" (values: List<Text>) {
   quoted = values.map(value => shlex.quote(value))
   expect texts(quoted.join(" ")) == quoted
