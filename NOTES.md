@@ -17,7 +17,7 @@
 - The history is taken to be zsh's if the file's name has "zsh" in it, or is .zhistory or .histfile, or if its first line has a zsh time. Otherwise it's bash's.
 - In bash's history a line is a command, unless it follows a timestamp and leaves a quote, a block, a pipeline or a here-document open. Then the command runs until that's closed. If it never is, or has a `$(…)` or `<(…)` of several lines, it runs up to the next timestamp.
 - Blank lines, timestamps and, in bash's history, a CR at the end of a line aren't part of any command.
-- Commands share a pattern only if they have the same number of words, the same operators, and options (words that start with `-`) in the same places. `a|b` and `a | b` don't share one, but more or less space between words makes no difference.
+- Commands share a pattern only if they have the same number of words, the same operators, and options (words that start with `-`) in the same places. `a|b` and `a | b` don't share one, but more or less space between words makes no difference. A backslash that continues the line is space, unless it's inside a word, or joins one to `<`, `>` or `(`.
 - Whatever stands between a wrapper such as `sudo` or `timeout` and the program that it runs is never a gap, apart from variables and redirected files. After a wrapper's option that src/roles.stet doesn't list, the program's first argument may not be a gap either. An option's value that's a wrapper's name is taken to be that wrapper.
 - Where more than a few words vary among similar commands, the ones that vary most become the gaps. So if one host is in most of them, it may get a pattern of its own.
 - A command can fit two patterns. Both offer its values, but only one counts it in its uses, and is found by its words.

@@ -117,9 +117,14 @@ fn leading(operators: [Text], rest: [u8]) -> Size? {
 
 // Returns the size of the plain word that `rest` starts with, or none if it's never closed.
 fn plain_size(rest: [u8]) -> Size? {
-  var open = List<Nesting>(), at = 0
+  var open = List<Nesting>(), at = 0, end = 0
   while at < rest.size {
     inside: Nesting? = open.last()
+    if inside is none and rest[at..].starts_with("\\\n") {
+      at += 2
+      continue
+    }
+
     if rest[at] == '\\' and (inside?.has_escapes else true) {
       if at + 1 == rest.size { return none }
       at += 2
@@ -134,9 +139,15 @@ fn plain_size(rest: [u8]) -> Size? {
     } else {
       at += 1
     }
+
+    end = at
   }
 
-  if open.is_empty() { at } else { none }
+  if not open.is_empty() { return none }
+
+  // Continued lines after the word are space, unless the shell could join it to what follows, as in
+  // 2> and $(.
+  if rest.get(at) is some('<' | '>' | '(') { at } else { end }
 }
 
 // If `rest` starts with a quote or a bracket that counts here, returns its size and what it opens.

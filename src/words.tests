@@ -14,6 +14,7 @@ test "blanks separate words, and are kept" {
   }
 
   expect texts("ls \\\n  -l") == ["ls", "-l"]
+  expect texts("ls 2\\\n>a") == ["ls", "2\\\n", ">", "a"]
 }
 
 test "quotes and backslashes hold a word together" {
