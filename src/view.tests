@@ -128,6 +128,14 @@ test "a long command doesn't hide the label, even on a small screen" {
   expect player.press("\r\r{down}\r").contains("NEW")
 }
 
+test "a long command doesn't hide the lists on half a screen" {
+  long = "--option=value ".repeat(30)
+  var player = Player.new(["rsync {long} web", "rsync {long} db"], (80, 12))
+  expect player.press("").contains("2 rsync")
+  screen = player.press("\r")
+  expect screen.contains("1 db") and screen.contains("1 web")
+}
+
 test "each spacing of a command can be chosen" {
   var player = Player.new(history)
   expect player.press("{down}\r").contains("uptime··")
