@@ -194,6 +194,22 @@ test "the values that she finds by name are the ones in the command" {
   expect player.has_accepted(text, is_new: not history.has(text))
 }
 
+// The smallest has room for a list's frame, filter and heading, one of its rows, and the keys.
+type Columns = Int where 40 <= it <= 120
+type Rows = Int where 6 <= it <= 30
+
+test "the selected row is on the screen, whatever its size and the command's length" (
+  columns: Columns,
+  rows: Rows,
+  length: u8,
+) {
+  long = "word ".repeat(Int(length))
+  var player = Player.new(["cp {long}a x", "cp {long}b y", "cp {long}c z"], (columns, rows))
+  expect player.press("").contains("3 cp")
+  expect player.press("\r{down}{down}").contains("1 a")
+  expect player.press("\r{down}{down}").contains("1 none y")
+}
+
 test "a screen of any size can be drawn" (columns: u8, rows: u8) {
   var player = Player.new(history, (Int(columns), Int(rows)))
   for keys in ["", "\r", "\r", "\r"] { _ = player.press(keys) }
