@@ -25,4 +25,5 @@
 - Gaps are filled from left to right, and only with past values.
 - A filter ignores case, and its words can come in any order, but one command has to have them all.
 - A new combination takes the spacing of the pattern's most typical command.
+- On a short screen the preview shrinks or goes, so that the list stays. The list needs 6 rows.
 - The screen shows a line break as ↵, and a control character or a byte that isn't UTF-8 as `\xNN`. The printed command has the bytes themselves.

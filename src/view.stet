@@ -13,7 +13,10 @@ const picked = Style { color: :green, bold: true }
 const current_gap = Style { color: :cyan, bold: true, reverse: true }
 const new_label = Style { color: :yellow, bold: true, reverse: true }
 
-const preview_rows = 7
+// A preview, with its frame, only gets the rows that three of the list's and the keys leave.
+const min_preview_rows = 3
+const max_preview_rows = 7
+const reserved_rows = 8
 
 const uses_column = ui.TableColumn { title: "Uses", width: :fixed(7), align: :right }
 const pattern_columns = [uses_column, ui.TableColumn { title: "Pattern" }]
@@ -26,15 +29,15 @@ type Request = filter(Text) | select(Size) | accept | go_back | next_spelling
 
 pub fn show(edit app: App) {
   var requests = List<Request>()
-  ui.component("step {app.steps.size}", () => {
+  ui.with_size((_, rows) => ui.component("step {app.steps.size}", () => {
     if app.review is some(review) {
       review_screen(review, edit requests)
     } else if app.pattern() is some(chosen) and app.steps.last() is some(step) {
-      gap_screen(app, chosen, step, edit requests)
+      gap_screen(app, chosen, step, rows, edit requests)
     } else {
-      patterns_screen(app, edit requests)
+      patterns_screen(app, rows, edit requests)
     }
-  })
+  }))
 
   if ui.is_pressed(:escape) { requests.push(:go_back) }
   for request in requests {
@@ -50,7 +53,7 @@ pub fn show(edit app: App) {
   }
 }
 
-fn patterns_screen(app: App, edit requests: List<Request>) {
+fn patterns_screen(app: App, rows: Size, edit requests: List<Request>) {
   menu_panel("Patterns", app.patterns, pattern_columns, edit requests, (item, column) => {
     listed = app.catalog.patterns[item]
     if column == 0 {
@@ -64,16 +67,16 @@ fn patterns_screen(app: App, edit requests: List<Request>) {
     chosen = app.catalog.patterns[row.item]
     example = chosen.commands[row.matched_text]
     values = chosen.values_of(example)
-    preview("For example", outline(chosen, example, gap => value_run(values[gap], open_gap)))
+    preview("For example", rows, outline(chosen, example, gap => value_run(values[gap], open_gap)))
   }
 
   ui.label(" ↑↓ move   Enter open   Esc quit", style: muted)
 }
 
-fn gap_screen(app: App, chosen: Pattern, step: Step, edit requests: List<Request>) {
+fn gap_screen(app: App, chosen: Pattern, step: Step, rows: Size, edit requests: List<Request>) {
   picks = app.picks()
   earlier_picks = app.steps.size - 1
-  preview("Command", outline(chosen, chosen.model(), gap => {
+  preview("Command", rows, outline(chosen, chosen.model(), gap => {
     pick = picks.get(gap) else return placeholder(gap)
     value_run(pick, if gap == earlier_picks { current_gap } else { picked })
   }))
@@ -167,8 +170,10 @@ fn menu_panel(
   })
 }
 
-fn preview(title: Str, take runs: List<Run>) {
-  ui.panel(title, height: :at_most(preview_rows), () => ui.styled_text(runs))
+fn preview(title: Str, screen_rows: Size, take runs: List<Run>) {
+  room = min(screen_rows - reserved_rows, max_preview_rows)
+  if room < min_preview_rows { return }
+  ui.panel(title, height: :at_most(room), () => ui.styled_text(runs))
 }
 
 // Draws one of the pattern's commands, with whatever `in_gap` returns in each gap.
