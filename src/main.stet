@@ -105,6 +105,17 @@ fn main() -> u8 {
     }
   }
 
+  // None of what was read is left out of the patterns, so a used command can't pass for a new one.
+  claim before print(app) {
+    any read_history returned entries {
+      every entry in entries {
+        any holder in app.catalog.patterns {
+          any member in holder.commands { member.text == entry }
+        }
+      }
+    }
+  }
+
   options = cli.read<Options>("histpick") catch e { return cli.report(e) }
   commands = read_history(options) catch e {
     return io.report(exit_trouble, "histpick: can't read the history: {e}")
