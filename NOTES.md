@@ -2,9 +2,11 @@
 
 ## Open questions about the spec
 - **How many positions are "a few"?** Three words, or four in a command of 8 or 9 words, or five in a longer one.
-- **What is the program of `sudo rm x`, or of `git push`?** `sudo rm` and `sudo ls` are different programs, and so is whatever follows `|`, `&&` or `;`. `git push` and `git pull` are too, but that rule only covers one word, straight after one of the programs that README.md lists. It stops at an option, so `git -C a push` and `git -C a pull` share a pattern, as do `kubectl -n prod get pod x` and `kubectl -n prod delete pod x`. Should it go further? That would take a list of each program's options, or else `prod` could no longer be a gap.
+- **What is the program of `sudo rm x`, or of `git push`?** `sudo rm` and `sudo ls` are different programs, and so is whatever follows `|`, `&&` or `;`. `git push` and `git pull` are too, but that rule only covers one word, straight after one of the programs that README.md lists. It stops at an option, so `git -C a push` and `git -C a pull` share a pattern, as do `kubectl -n prod get pod x` and `kubectl -n prod delete pod x`. Should it go further? That would take a list of each program's options, or else `prod` could no longer be a gap. README.md's table has the other cases, of which `$SUDO ls a` and `$SUDO rm a` comes closest to breaking the spec's rule.
 - **When is a combination new?** When no command anywhere in the history has the same words. Spacing doesn't count, but quoting does, so `'a'` and `a` are different values.
-- **What is a command, where the file can't say?** Some different histories are saved as the same bytes, so one reading has to be chosen. Without timestamps, each line of a longer bash command is a command. A bash line such as `#42` is a timestamp. Without times, a zsh command that starts with `\:` loses its backslash.
+- **What is a command, where the file can't say?** Some different histories are saved as the same bytes, so one reading has to be chosen. Without timestamps, each line of a longer bash command is a command, so a line of a here-document is offered as one that she has used. A bash line such as `#42` is a timestamp. Without times, a zsh command that starts with `\:` loses its backslash.
+- **Should the guess at the shell look further?** A zsh history with no times and a name such as `zsh/history` is read as bash's unless she passes `--shell zsh`, which garbles some non-ASCII names and cuts up longer commands. The folder's name or `$SHELL` could decide it, but would sometimes misread a bash history.
+- **Does every difference have to be visible?** A list cuts a row at the screen's edge, and a preview stops at five rows, so long values in a long command can look the same until the review. A zero-width space isn't shown even there.
 
 ## Rules that must always hold
 1. I can rebuild every command in my history from its pattern, byte for byte, with its quotes and spacing.
@@ -20,7 +22,7 @@
 - Commands share a pattern only if they have the same number of words, the same operators, and options (words that start with `-`) in the same places. `a|b` and `a | b` don't share one, but more or less space between words makes no difference. A backslash that continues the line is space, unless it's inside a word, or joins one to `<`, `>` or `(`.
 - Whatever stands between a wrapper such as `sudo` or `timeout` and the program that it runs is never a gap, apart from variables and redirected files. After a wrapper's option that src/roles.stet doesn't list, the program's first argument may not be a gap either. An option's value that's a wrapper's name is taken to be that wrapper.
 - Where more than a few words vary among similar commands, the ones that vary most become the gaps. So if one host is in most of them, it may get a pattern of its own.
-- A command can fit two patterns. Both offer its values, but only one counts it in its uses, and is found by its words.
+- A command can fit two patterns. Both offer its values, but only one counts it in its uses, and is found by its words. `a | b` doesn't fit the pattern of `a|b`.
 - A command that was used once, or never varied, is listed as a pattern with no gaps.
 - Gaps are filled from left to right, and only with past values.
 - A filter ignores case, and its words can come in any order, but one command has to have them all.

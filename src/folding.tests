@@ -49,6 +49,9 @@ test "the rule stops there, so other words that say what's done can be gaps" {
     ("ssh web ls", "ssh web reboot", "ssh web _"),
     ("sh -c ls", "sh -c reboot", "sh -c _"),
     ("echo $(ls)", "echo $(id)", "echo _"),
+    ("coproc ls a", "coproc rm a", "coproc _ a"),
+    ("function f \{ ls a; }", "function f \{ rm a; }", "function f \{ _ a ; }"),
+    ("for x do ls a; done", "for x do rm a; done", "for x do _ a ; done"),
     ("$SUDO ls a", "$SUDO rm a", "$SUDO _ a"),
   )
   expect folded_pair(first, second) == ["2 {outline}"]
