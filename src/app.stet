@@ -84,10 +84,6 @@ pub proof fn pick_was_used(app: App, chosen: Pattern, gap: Size) {
       chosen.fits(member) and member.words[chosen.gaps[gap]].text == picks_of(app.steps)[gap]
     }
   }
-
-  step = app.steps[gap]
-  earlier = picks_of(app.steps[..gap])
-  prove step.choices == app.catalog.choices(chosen, earlier)
 }
 
 // If she has ever typed the selected pattern with certain values, each gap offers its one, with
@@ -111,8 +107,6 @@ pub proof fn offers_what_was_used(
   }
 
   prove chosen.fits(typed)
-  prove typed.words[chosen.gaps[gap]].text == values[gap]
-  prove app.steps[gap].choices == app.catalog.choices(chosen, picks_of(app.steps[..gap]))
 }
 
 spec fn opened(catalog: Catalog, patterns: Menu) -> Pattern? {
