@@ -40,6 +40,15 @@ pub proof fn runs_the_same_programs(pattern: Pattern, a: Command, b: Command, at
   claim b.words.size == a.words.size and b.words[at].text == a.words[at].text
 }
 
+// A command that fits a pattern has its programs, and differs from its commands only in the gaps.
+pub proof fn fits_only_in_gaps(pattern: Pattern, member: Command, other: Command) {
+  require pattern.commands.has(member), pattern.fits(other)
+
+  claim other.shape == member.shape and every position, word in other.words {
+    pattern.gaps.has(position) or word.text == member.words[position].text
+  }
+}
+
 pub fn Pattern.new(first: Command) -> Pattern {
   claim result.commands == [first]
 
