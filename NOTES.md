@@ -1,10 +1,6 @@
 # Notes
 
 ## Open questions about the spec
-- **How many positions are "a few"?** Three words, or four in a command of 8 or 9 words, or five in a longer one.
-- **What is the program of `sudo rm x`, or of `git push`?** `sudo rm` and `sudo ls` are different programs, and so is whatever follows `|`, `&&` or `;`. `git push` and `git pull` are too, but that rule only covers one word, straight after one of the programs that README.md lists. It stops at an option, so `git -C a push` and `git -C a pull` share a pattern, as do `kubectl -n prod get pod x` and `kubectl -n prod delete pod x`. Should it go further? That would take a list of each program's options, or else `prod` could no longer be a gap. README.md's table has the other cases, of which `$SUDO ls a` and `$SUDO rm a` comes closest to breaking the spec's rule.
-- **When is a combination new?** When no command anywhere in the history has the same words. Spacing doesn't count, but quoting does, so `'a'` and `a` are different values.
-- **What is a command, where the file can't say?** Some different histories are saved as the same bytes, so one reading has to be chosen. Without timestamps, each line of a longer bash command is a command, so a line of a here-document is offered as one that she has used. A bash line such as `#42` is a timestamp. Without times, a zsh command that starts with `\:` loses its backslash.
 - **Should the guess at the shell look further?** A zsh history with no times and a name such as `zsh/history` is read as bash's unless she passes `--shell zsh`, which garbles some non-ASCII names and cuts up longer commands. The folder's name or `$SHELL` could decide it, but would sometimes misread a bash history.
 - **Does every difference have to be visible?** A list cuts a row at the screen's edge, and a preview stops at five rows, so long values in a long command can look the same until the review. A zero-width space isn't shown even there.
 
@@ -16,8 +12,12 @@
 5. The command is only printed. Nothing is run, my history isn't changed, and if I back out nothing is printed.
 
 ## Other rules
+- "A few" positions are three words, or four in a command of 8 or 9 words, or five in a longer one.
+- The rule about programs stops where README.md's table says.
+- A combination is new when no command anywhere in the history has the same words. Spacing doesn't count, but quoting does, so `'a'` and `a` are different values.
 - The history is taken to be zsh's if the file's name has "zsh" in it, or is .zhistory or .histfile, or if its first line has a zsh time. Otherwise it's bash's.
 - In bash's history a line is a command, unless it follows a timestamp and leaves a quote, a block, a pipeline or a here-document open. Then the command runs until that's closed. If it never is, or has a `$(…)` or `<(…)` of several lines, it runs up to the next timestamp.
+- Some different histories are saved as the same bytes, and have one reading. Without timestamps, each line of a longer bash command is a command, so a line of a here-document is offered as one that she has used. A bash line such as `#42` is a timestamp. Without times, a zsh command that starts with `\:` loses its backslash.
 - Blank lines, timestamps and, in bash's history, a CR at the end of a line aren't part of any command.
 - Commands share a pattern only if they have the same number of words, the same operators, and options (words that start with `-`) in the same places. `a|b` and `a | b` don't share one, but more or less space between words makes no difference. A backslash that continues the line is space, unless it's inside a word, or joins one to `<`, `>` or `(`.
 - Whatever stands between a wrapper such as `sudo` or `timeout` and the program that it runs is never a gap, apart from variables and redirected files. After a wrapper's option that src/roles.stet doesn't list, the program's first argument may not be a gap either. An option's value that's a wrapper's name is taken to be that wrapper.
