@@ -214,3 +214,73 @@ test "a screen of any size can be drawn" (columns: u8, rows: u8) {
   var player = Player.new(history, (Int(columns), Int(rows)))
   for keys in ["", "\r", "\r", "\r"] { _ = player.press(keys) }
 }
+
+// Returns the list's rows as they're drawn, from the last column's heading to the scroll bar.
+fn Player.listed(edit self) -> List<Text> {
+  lines = @render().text().lines().map(line => copy line)
+  heading = lines.find_where(line => line.starts_with("│   Uses ")) else return []
+  indent = if lines[heading].contains("With picks") { 20 } else { 9 }
+  var rows = List<Text>()
+  for line in lines[heading + 1..] {
+    inside = line.strip_suffix("│") else break
+    row = inside.trim_suffix("┃")["│".size + indent - 1..].trim_end()
+    if not row.is_empty() { rows.push(row) }
+  }
+
+  rows
+}
+
+fn Player.of(lines: [Text], size: (Int, Int) = (80, 24)) -> Player {
+  Player.new(lines.map(line => line[..]), size)
+}
+
+fn backup(day: Int) -> Text {
+  folder = "s3://company-prod-backups-eu-west-1/databases/postgres/shop/daily/2026/12"
+  "aws s3 cp {folder}/shop-2026-12-0{day}.dump.gz /restore/"
+}
+
+test "long values show where they differ, on a short screen and after filtering too" {
+  backups = List.filled_by(8, at => backup(at + 1))
+  var player = Player.of(backups), short = Player.of(backups, (80, 8))
+  _ = player.press("\r")
+  rows = player.listed()
+  expect rows.size == 8 and rows.all(row => row.starts_with("s3://compa"))
+  expect rows[0].contains("-12-08.dump") and rows[7].contains("-12-01.dump")
+
+  _ = short.press("\r")
+  expect short.listed() == rows[..3]
+  _ = short.press(down.repeat(7))
+  expect short.listed() == rows[5..]
+
+  _ = player.press("daily 12-03")
+  expect player.listed() == [rows[5]]
+  expect not player.press("\r").contains("NEW")
+  _ = player.press("\r")
+  expect player.has_accepted(backup(3), is_new: false)
+}
+
+test "a long value shows each place where it differs" {
+  pairs = [("live", "mon"), ("live", "tue"), ("test", "mon"), ("test", "tue")]
+  var player = Player.of(pairs.map(((stage, day)) => {
+    folder = "s3://company-backups-eu-west-1/databases/{stage}/postgres/shop/daily/full/compressed"
+    "aws s3 cp {folder}/shop-{day}.dump ."
+  }))
+
+  _ = player.press("\r")
+  rows = player.listed()
+  for at, (stage, day) in pairs.reversed() {
+    expect rows[at].contains("/{stage}/") and rows[at].contains("-{day}.")
+  }
+}
+
+test "long patterns show where they differ, and are whole if there's room" {
+  start = "kubectl --kubeconfig /home/admin/.kube/production-eu-west-1.yaml --namespace shop"
+  commands: List<Text> = ["{start} get pods | wc -l", "{start} get pods | sort"]
+  var player = Player.of(commands)
+  rows = player.listed()
+  expect rows.size == 2 and rows.all(row => row.starts_with("kubectl --"))
+  expect rows[0].contains("| sort") and rows[1].contains("| wc -l")
+
+  player.session.resize((120, 24))
+  expect player.listed() == commands.reversed()
+}
