@@ -1,30 +1,72 @@
 // Turns a command's bytes into text for the screen.
+import unicode
+
+// A part of a line's text, in bytes.
+pub data Span { start: Size, end: Size }
+
+// `spelled` has a span for each character that's shown by its bytes.
+pub type Line { pub readonly text: Text = "", spelled: List<Span> = [] }
+
+const printable_ascii = ascii_set_where(c => c is ' '..='~')
+
+pub fn text(raw: [u8]) -> Text { Line.new(raw).text }
+
+pub fn Line.new(raw: [u8]) -> Line {
+  var line = Line {}
+  line.add(raw)
+  line
+}
 
 // Spells out whatever a terminal would act on or couldn't draw, so that nothing is hidden.
-pub fn text(raw: [u8]) -> Text {
-  var shown = "", at = 0
+pub fn Line.add(edit self, raw: [u8]) {
+  var at = 0
   while at < raw.size {
-    match raw.decode_char(at) {
-      some(('\n', _)) => {
-        shown.add("↵")
-        at += 1
+    // Most commands are plain ASCII, which is much quicker to add in one piece.
+    plain_end = raw.skip(at, printable_ascii)
+    if plain_end > at {
+      @text.add(raw[at..plain_end].utf8() else panic("ASCII is UTF-8"))
+      at = plain_end
+    } else if raw.decode_char(at) is some((char, size)) {
+      if char == '\n' {
+        @text.add("↵")
+      } else if char.is_unsafe_to_print() {
+        @spell(raw[at..at + size])
+      } else {
+        @text.push_char(char)
       }
-      some((char, size)) if not char.is_unsafe_to_print() => {
-        shown.push_char(char)
-        at += size
-      }
-      else => {
-        shown.add("\\x{Int(raw[at]).hex(2)}")
-        at += 1
-      }
+
+      at += size
+    } else {
+      @spell(raw[at..at + 1])
+      at += 1
     }
   }
+}
 
-  shown
+fn Line.spell(edit self, character: [u8]) {
+  start = @text.size
+  for byte in character { @text.add("\\x{Int(byte).hex(2)}") }
+  @spelled.push(Span { start, end: @text.size })
+}
+
+// Returns where the text can be cut, with its start and its end. A letter keeps its accents, and a
+// character that's spelled out keeps all its bytes.
+pub fn Line.boundaries(self) -> List<Size> {
+  var boundaries: List<Size> = [0], at = 0, next_spelled = 0
+  for grapheme in unicode.graphemes(@text) {
+    at += grapheme.size
+    while @spelled.get(next_spelled) is some(span) and span.end <= at { next_spelled += 1 }
+    if @spelled.get(next_spelled) is some(span) and span.start < at { continue }
+    boundaries.push(at)
+  }
+
+  boundaries
 }
 
 expect text("echo 'é\n日本'") == "echo 'é↵日本'"
 expect text(concat(["\x1b[2J\t", [u8(0xe9)]])) == `\x1b[2J\x09\xe9`
+
+expect Line.new("a日e\u{301}\u{202e}\t\\x09").boundaries() == [0, 1, 4, 7, 19, 23, 24, 25, 26, 27]
 
 test "nothing unsafe reaches the screen" (raw: List<u8>) {
   expect not text(raw).chars.any(char => char.is_unsafe_to_print())

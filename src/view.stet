@@ -1,10 +1,10 @@
 // What the screen shows, and what each key does.
 import extra/term_ui as ui
-import extra/tui { Run, Style }
+import extra/tui { Run, Style, StyledRange }
 import ./app { App, Review, Step }
-import ./command { Command }
 import ./display
 import ./menu { Menu }
+import ./outline { Outline }
 import ./pattern { Pattern }
 
 const muted = Style { dim: true }
@@ -60,14 +60,15 @@ fn patterns_screen(app: App, rows: Size, edit requests: List<Request>) {
       return ui.label(listed.usage().count.with_commas(), align: :right)
     }
 
-    ui.styled_text(outline(listed, listed.model(), gap => placeholder(gap)), wraps: false)
+    shown = outline.of(listed)
+    ui.styled_text(tui.styled_runs(shown.line.text, gap_styles(shown, _ => open_gap)), wraps: false)
   })
 
   if app.patterns.current() is some(row) {
     chosen = app.catalog.patterns[row.item]
     example = chosen.commands[row.matched_text]
-    values = chosen.values_of(example)
-    preview("For example", rows, outline(chosen, example, gap => value_run(values[gap], open_gap)))
+    shown = Outline.new(chosen, example, chosen.values_of(example))
+    preview("For example", rows, tui.styled_runs(shown.line.text, gap_styles(shown, _ => open_gap)))
   }
 
   ui.label(" ↑↓ move   Enter open   Esc quit", style: muted)
@@ -76,10 +77,12 @@ fn patterns_screen(app: App, rows: Size, edit requests: List<Request>) {
 fn gap_screen(app: App, chosen: Pattern, step: Step, rows: Size, edit requests: List<Request>) {
   picks = app.picks()
   earlier_picks = app.steps.size - 1
-  preview("Command", rows, outline(chosen, chosen.model(), gap => {
-    pick = picks.get(gap) else return placeholder(gap)
-    value_run(pick, if gap == earlier_picks { current_gap } else { picked })
-  }))
+  shown = Outline.new(chosen, chosen.model(), picks)
+  styles = gap_styles(shown, gap => {
+    if gap >= picks.size { open_gap } else if gap == earlier_picks { current_gap } else { picked }
+  })
+
+  preview("Command", rows, tui.styled_runs(shown.line.text, styles))
 
   title = "Values for gap {app.steps.size} of {chosen.gaps.size}"
   columns: List<ui.TableColumn> = if earlier_picks == 0 {
@@ -176,23 +179,8 @@ fn preview(title: Str, screen_rows: Size, take runs: List<Run>) {
   ui.panel(title, height: :at_most(room), () => ui.styled_text(runs))
 }
 
-// Draws one of the pattern's commands, with whatever `in_gap` returns in each gap.
-fn outline(chosen: Pattern, member: Command, in_gap: fn(Size) -> Run) -> List<Run> {
-  var runs = List<Run>()
-  for position, word in member.words {
-    runs.push(Run { text: display.text(word.space) })
-    runs.push(
-      if chosen.gaps.find(position) is some(gap) {
-        in_gap(gap)
-      } else {
-        value_run(word.text, Style {})
-      }
-    )
-  }
-
-  runs
+fn gap_styles(shown: Outline, style_of: fn(Size) -> Style) -> List<StyledRange> {
+  List.filled_by(shown.gaps.size, gap => {
+    StyledRange { start: shown.gaps[gap].start, end: shown.gaps[gap].end, style: style_of(gap) }
+  })
 }
-
-fn placeholder(gap: Size) -> Run { Run { text: "‹{gap + 1}›", style: open_gap } }
-
-fn value_run(value: [u8], style: Style) -> Run { Run { text: display.text(value), style } }
