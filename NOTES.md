@@ -2,7 +2,7 @@
 
 ## Open questions about the spec
 - **Should the guess at the shell look further?** A zsh history with no times and a name such as `zsh/history` is read as bash's unless she passes `--shell zsh`, which garbles some non-ASCII names and cuts up longer commands. The folder's name or `$SHELL` could decide it, but would sometimes misread a bash history.
-- **Does every difference have to be visible?** A list cuts a row at the screen's edge, and a preview stops at five rows, so long values in a long command can look the same until the review. A zero-width space isn't shown even there.
+- **Does every difference have to be visible?** A preview stops at five rows, so it may not show the gap that's being filled. A zero-width space isn't shown even there.
 
 ## Rules that must always hold
 1. I can rebuild every command in my history from its pattern, byte for byte, with its quotes and spacing.
@@ -10,6 +10,8 @@
 3. A combination that I've never used is labeled as new before it's printed, and one that I have used isn't.
 4. A gap offers every value that I've used there and no other, and those that went with my earlier picks come first.
 5. The command is only printed. Nothing is run, my history isn't changed, and if I back out nothing is printed.
+6. However a row is cut or spelled on the screen, the filter searches all of it, and the command is printed whole, with its own bytes.
+7. At 80 columns, a row always shows where it parts from the row that shares its longest start.
 
 ## Other rules
 - "A few" positions are three words, or four in a command of 8 or 9 words, or five in a longer one.
@@ -27,5 +29,7 @@
 - Gaps are filled from left to right, and only with past values.
 - A filter ignores case, and its words can come in any order, but one command has to have them all.
 - A new combination takes the spacing of the pattern's most typical command.
+- A row that fits is shown whole. One that's cut has its end as a place where it differs, if another row goes on from there. Filtering and scrolling don't change how a row is cut, and a pattern's gaps keep their color.
+- In a row that's cut, a letter with its accents is one character, and so is all that's spelled out for one. If even the first ten and the last place don't fit, that place's surroundings go first, and then the end of those ten. Spare room shows the parts that fit whole, and then more of the start.
 - On a short screen the preview shrinks or goes, so that the list stays. The list needs 6 rows.
 - The screen shows a line break as ↵, and a control character or a byte that isn't UTF-8 as `\xNN`. The printed command has the bytes themselves.

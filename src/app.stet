@@ -7,6 +7,7 @@ import ./catalog { Catalog, Finished }
 import ./command { Command }
 import ./display
 import ./menu { Menu }
+import ./outline
 import ./pattern { Pattern }
 import ./ranking { Choice }
 
@@ -121,7 +122,8 @@ fn Step.pick(self) -> read List<u8>? { @choices[try @menu.current()?.item].value
 pub fn App.new(take catalog: Catalog) -> App {
   // A pattern is found by any of its commands, so the filter can name a value in a gap.
   patterns = Menu.new(
-    catalog.patterns.map(listed => listed.commands.map(member => display.text(member.text)))
+    catalog.patterns.map(listed => outline.of(listed).line.text),
+    catalog.patterns.map(listed => listed.commands.map(member => display.text(member.text))),
   )
   App { catalog, patterns }
 }
@@ -189,7 +191,8 @@ pub fn App.accept(edit self) {
     @review = Review { finished: @catalog.finish(chosen, picks) }
   } else {
     choices = @catalog.choices(chosen, picks)
-    menu = Menu.new(choices.map(choice => [display.text(choice.value)]))
+    labels = choices.map(choice => display.text(choice.value))
+    menu = Menu.new(labels, labels.map(label => [label]))
     @steps.push(Step { choices, menu })
   }
 }

@@ -1,5 +1,6 @@
 // A list of numbered items that can be filtered, and of which one is selected.
 import unicode
+import ./partings { Partings }
 
 // An item that passes the filter, and the first of its texts that does.
 pub data Row { item: Size, matched_text: Size }
@@ -7,13 +8,22 @@ pub data Row { item: Size, matched_text: Size }
 pub type Menu {
   // The texts that each item can be found by, with their case folded.
   texts: List<List<Text>>,
+  // These are among all the items, so that a filter doesn't change how a row is cut.
+  pub readonly partings: Partings,
   pub readonly filter: Text = "",
   pub readonly rows: List<Row> = [],
   pub readonly selected: Size = 0,
 }
 
-pub fn Menu.new(items: [List<Text>]) -> Menu {
-  var menu = Menu { texts: items.map(texts => texts.map(text => unicode.fold_simple(text))) }
+// Each item has a label, which is what its row shows, and the texts that it can be found by.
+pub fn Menu.new(labels: [Text], items: [List<Text>]) -> Menu {
+  require labels.size == items.size
+
+  var menu = Menu {
+    texts: items.map(texts => texts.map(text => unicode.fold_simple(text))),
+    partings: Partings.new(labels),
+  }
+
   menu.set_filter("")
   menu
 }

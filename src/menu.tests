@@ -1,5 +1,8 @@
 fn sample() -> Menu {
-  Menu.new([["ssh web", "ssh DB"], ["ping db"], ["cat Été.txt"]])
+  Menu.new(
+    ["ssh ‹1›", "ping db", "cat Été.txt"],
+    [["ssh web", "ssh DB"], ["ping db"], ["cat Été.txt"]],
+  )
 }
 
 fn found(filter: Str) -> List<(Int, Int)> {

@@ -2,7 +2,8 @@
 import extra/term_ui as ui
 import extra/tui { Run, Style, StyledRange }
 import ./app { App, Review, Step }
-import ./display
+import ./display { Line }
+import ./excerpt
 import ./menu { Menu }
 import ./outline { Outline }
 import ./pattern { Pattern }
@@ -61,7 +62,7 @@ fn patterns_screen(app: App, rows: Size, edit requests: List<Request>) {
     }
 
     shown = outline.of(listed)
-    ui.styled_text(tui.styled_runs(shown.line.text, gap_styles(shown, _ => open_gap)), wraps: false)
+    item_label(shown.line, gap_styles(shown, _ => open_gap), app.patterns.partings.of(item))
   })
 
   if app.patterns.current() is some(row) {
@@ -97,7 +98,11 @@ fn gap_screen(app: App, chosen: Pattern, step: Step, rows: Size, edit requests: 
     match column {
       0 => ui.label(choice.usage.count.with_commas(), style: style, align: :right)
       1 if earlier_picks > 0 => ui.label(company(choice.shared_picks, earlier_picks), style: style)
-      else => ui.label(display.text(choice.value), style: style)
+      else => {
+        line = Line.new(choice.value)
+        whole = StyledRange { start: 0, end: line.text.size, style }
+        item_label(line, [whole], step.menu.partings.of(item))
+      }
     }
   })
 
@@ -170,6 +175,12 @@ fn menu_panel(
       (row, column) => cell(menu.rows[row].item, column),
     )
     if selected != menu.selected { requests.push(:select(selected)) }
+  })
+}
+
+fn item_label(line: Line, styles: [StyledRange], partings: [Size]) {
+  ui.with_size(height: :fixed(1), (columns, _) => {
+    ui.styled_text(excerpt.row(line, styles, partings, columns), wraps: false)
   })
 }
 

@@ -285,6 +285,30 @@ test "long patterns show where they differ, and are whole if there's room" {
   expect player.listed() == commands.reversed()
 }
 
+// Returns what the screen has in the style, which a selected row would add to.
+fn Player.text_in(edit self, style: Style) -> List<Text> {
+  runs = @render().runs().flat_map(line => line.filter(run => run.style == style))
+  runs.map(run => run.text)
+}
+
+test "a pattern that's cut keeps the color of its gaps" {
+  long = "--option=value ".repeat(8)
+  var player =
+    Player.of(["cp a {long}x -v", "cp b {long}y -v", "cp c {long}-z", "cp d {long}-z"], (80, 8))
+  expect player.listed()[1].contains("…") and player.listed()[1].ends_with("‹2› -v")
+  expect player.text_in(open_gap).filter(text => text.contains("‹")) == ["‹1›", "‹2›"]
+}
+
+test "the filter finds what's left out of a row" {
+  (start, end) = ("s".repeat(100), "e".repeat(100))
+  var player = Player.of(["cat a{start}needle{end}", "cat b{start}{end}"])
+  _ = player.press("\rneedle")
+  [row] = player.listed() else panic("one row is left")
+  expect row.starts_with("as") and not row.contains("needle")
+  _ = player.press("\r\r")
+  expect player.has_accepted("cat a{start}needle{end}", is_new: false)
+}
+
 // A drawn row is the start of one long word, with a few of its characters replaced. No two of that
 // word's characters are the same, so a part that's shown can only have come from one place.
 type Position = Int where 0 <= it < 150
