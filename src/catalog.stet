@@ -64,7 +64,8 @@ pub fn Catalog.choices(self, chosen: Pattern, picks: [List<u8>]) -> List<Choice>
   ranking.choices(@commands_fitting(chosen), chosen.gaps, picks)
 }
 
-fn Catalog.commands_fitting(self, chosen: Pattern) -> List<Command> {
+// They're borrowed, since copying them would be half the work of opening a large gap.
+fn Catalog.commands_fitting(self, chosen: Pattern) -> List<read Command> {
   claim every holder in @patterns {
     every member in holder.commands {
       if chosen.fits(member) { result.has(member) }
@@ -75,7 +76,14 @@ fn Catalog.commands_fitting(self, chosen: Pattern) -> List<Command> {
     chosen.fits(member) and any holder in @patterns { holder.commands.has(member) }
   }
 
-  @patterns.flat_map(holder => holder.commands.filter(member => chosen.fits(member)))
+  var fitting = List<read Command>()
+  for holder in @patterns {
+    for member in holder.commands {
+      if chosen.fits(member) { fitting.push(member) }
+    }
+  }
+
+  fitting
 }
 
 // Fills the gaps. The whole history is searched for the result too.

@@ -11,7 +11,7 @@ pub spec fn picks_in(member: Command, gaps: [Size], picks: [List<u8>]) -> Int {
 }
 
 // Returns what the commands have in the gap that follows those that `picks` fill.
-pub fn choices(commands: [Command], gaps: [Size], picks: [List<u8>]) -> List<Choice> {
+pub fn choices(commands: [read Command], gaps: [Size], picks: [List<u8>]) -> List<Choice> {
   require picks.size < gaps.size
   proved require every member in commands {
     every gap in gaps { gap < member.words.size }
