@@ -426,3 +426,20 @@ test "so does a row with seven such places, however far apart they are" {
     check_cuts(variants, listing, columns)
   }
 }
+
+// Returns the rows of a gap's preview, which has none if the screen is short.
+fn Player.previewed(edit self) -> List<Text> {
+  screen = @render().text()
+  if not screen.starts_with("╭ Command ") { return [] }
+  inside = screen.cut_text("╰").0.lines()[1..]
+  inside.map(line => copy line.trim_prefix("│").trim_suffix("│").trim_end())
+}
+
+test "the preview of a very long command shows the selected value" {
+  settings = List.filled_by(20, at => "-e SETTING_{(at + 1).zero_pad(2)}=some-long-value").join(" ")
+  var player = Player.of(["docker run --rm {settings} app:1", "docker run --rm {settings} app:2"])
+  _ = player.press("\r")
+  expect player.previewed().any(row => row.contains("app:2"))
+  _ = player.press(down)
+  expect player.previewed().any(row => row.contains("app:1"))
+}
