@@ -443,3 +443,56 @@ test "the preview of a very long command shows the selected value" {
   _ = player.press(down)
   expect player.previewed().any(row => row.contains("app:1"))
 }
+
+// How many parts a stretch of a command has, and how long each is.
+data Stretch { parts: PartCount, part_size: PartSize }
+type PartCount = Int where 0 <= it <= 12
+type PartSize = Int where 1 <= it <= 70
+
+fn Stretch.text(self, letter: Str, joint: Str) -> Text {
+  "{letter.repeat(@part_size)}{joint}".repeat(@parts)
+}
+
+// A row can end at any space, so what's shown is compared without them.
+fn ink(text: Str) -> Text { text.replace(" ", "") }
+
+// Checks that the preview shows `value`, which is in the gap that's being filled in `whole`.
+fn Player.check_preview(edit self, whole: Str, value: Str, size: (Int, Int)) {
+  (columns, rows) = (size.0 - 2, min(size.1 - 10, 5))
+  shown = ink(@previewed().join(""))
+  expect shown.is_empty() == (rows < 1)
+  if rows < 1 { return }
+
+  // Each row can waste a column before a wide character, and the ellipses take two.
+  room = (columns - 1) * rows - 1
+  expect is_cut_from(shown, ink(whole))
+  expect shown.contains(ink(tui.truncate(value, room).trim_suffix("…")))
+}
+
+test "a preview shows the gap that's being filled, and marks what it leaves out" (
+  before: Stretch,
+  inside: Stretch,
+  after: Stretch,
+  columns: Columns,
+  rows: Rows,
+) {
+  (letter, joint) = each(("v", " "), ("v", "/"), ("v", ""), ("日", " "))
+  (start, end) = (before.text("b", " "), after.text("a", " "))
+  (long, short) = ("'<{inside.text(letter, joint)}>'", "'<short>'")
+  var player = Player.of(
+    ["cp old {start}{short} {end}last", "cp new {start}{long} {end}final"],
+    (columns, rows),
+  )
+
+  for (keys, values, current) in [
+    ("\r", ["new", "‹2›", "‹3›"], 0),
+    ("\r", ["new", long[..], "‹3›"], 1),
+    (down, ["new", short, "‹3›"], 1),
+    ("\r", ["new", short, "final"], 2),
+    ("?", ["new", short, "‹3›"], 2),
+  ] {
+    _ = player.press(keys)
+    whole = "cp {values[0]} {start}{values[1]} {end}{values[2]}"
+    player.check_preview(whole, values[current], (columns, rows))
+  }
+}
