@@ -2,7 +2,7 @@
 
 ## Open questions about the spec
 - **Should the guess at the shell look further?** A zsh history with no times and a name such as `zsh/history` is read as bash's unless she passes `--shell zsh`, which garbles some non-ASCII names and cuts up longer commands. The folder's name or `$SHELL` could decide it, but would sometimes misread a bash history.
-- **Does every difference have to be visible?** A preview stops at five rows, so it may not show the gap that's being filled. A zero-width space isn't shown even there.
+- **Does every difference have to be visible?** A zero-width space isn't shown, even in the review.
 
 ## Rules that must always hold
 1. I can rebuild every command in my history from its pattern, byte for byte, with its quotes and spacing.
@@ -31,5 +31,6 @@
 - A new combination takes the spacing of the pattern's most typical command.
 - A row that fits is shown whole. One that's cut has its end as a place where it differs, if another row goes on from there. Filtering and scrolling don't change how a row is cut, and a pattern's gaps keep their color.
 - In a row that's cut, a letter with its accents is one character, and so is all that's spelled out for one. If even the first ten and the last place don't fit, that place's surroundings go first, and then the end of those ten. Spare room shows the parts that fit whole, and then more of the start.
+- A preview has five rows at most. On a gap's screen it always shows that gap's value, or its start if the value alone is too long, with `…` for what's left out. While nothing matches, it shows the gap's number.
 - On a short screen the preview shrinks or goes, so that the list stays. The list needs 6 rows.
 - The screen shows a line break as ↵, and a control character or a byte that isn't UTF-8 as `\xNN`. The printed command has the bytes themselves.

@@ -1,10 +1,13 @@
 // Fits a line into the room that it has, with … for each part that's left out.
 import extra/tui { Run, StyledRange }
-import ./display { Line }
+import ./display { Line, Span }
 
 // What a row keeps, in characters: at its start, and on either side of a place where it differs.
 const start_size = 10
 const context_size = 5
+
+// The size of a preview.
+pub data Room { columns: Size, rows: Size }
 
 // A line whose characters are numbered.
 type Characters { text: Str, styles: [StyledRange], boundaries: List<Size> }
@@ -77,6 +80,33 @@ fn Selection.left_out(self) -> List<(Size, Size)> {
   parts
 }
 
+// Returns as much of the line as can be wrapped into the room, with `focus` in it, or else the
+// start of `focus`. What comes before it has the first call on the room, after a few characters
+// that show where it ends.
+pub fn around(line: Line, styles: [StyledRange], focus: Span, room: Room) -> List<Run> {
+  whole = tui.styled_runs(line.text, styles)
+  if room.holds(whole) { return whole }
+
+  characters = Characters.new(line, styles)
+  var from = characters.number_at(focus.start), to = characters.number_at(focus.end - 1) + 1
+  if not room.holds(characters.between(from, to)) { return characters.packed(from, room) }
+
+  (count, cells) = (characters.count(), room.columns * room.rows)
+  to += most(min(count - to, context_size), more => room.holds(characters.between(from, to + more)))
+  from -= most(min(from, cells), more => room.holds(characters.between(from - more, to)))
+  to += most(min(count - to, cells), more => room.holds(characters.between(from, to + more)))
+  characters.between(from, to)
+}
+
+fn Room.holds(self, runs: [Run]) -> Bool { tui.wrap(runs, @columns).size <= @rows }
+
+// Returns how many more characters fit, up to `limit`. That's tried first, since reaching the end
+// of the line saves an ellipsis.
+fn most(limit: Size, fits: fn(Size) -> Bool) -> Size {
+  if fits(limit) { return limit }
+  List.filled_by(limit, at => at + 1).partition_point(more => fits(more))
+}
+
 fn Characters.new(line: Line, styles: [StyledRange]) -> Characters {
   Characters { text: line.text, styles, boundaries: line.boundaries() }
 }
@@ -94,6 +124,34 @@ fn Characters.width(self, from: Size, to: Size) -> Size { tui.display_width(@sli
 
 fn Characters.runs(self, from: Size, to: Size) -> List<Run> {
   tui.styled_runs(@slice(from, to), @styles, @boundaries[from])
+}
+
+// Returns these characters, and an ellipsis on each side that has more.
+fn Characters.between(self, from: Size, to: Size) -> List<Run> {
+  var runs = @runs(from, to)
+  if from > 0 { runs.insert(0, @ellipsis(0, from)) }
+  if to < @count() { runs.push(@ellipsis(to, @count())) }
+  runs
+}
+
+// Fills each row to its edge, which shows more of a long value than wrapping it at its spaces does.
+fn Characters.packed(self, from: Size, room: Room) -> List<Run> {
+  var runs: List<Run> = if from > 0 { [@ellipsis(0, from)] } else { [] }
+  var rows = 1, column = tui.row_width(runs)
+  for at in from..@count() {
+    end = column + @width(at, at + 1)
+    needs_ellipsis = rows == room.rows and at + 1 < @count()
+    if end + Int(needs_ellipsis) > room.columns {
+      if rows == room.rows { return runs + [@ellipsis(at, @count())] }
+      runs.push(Run { text: "\n" })
+      (rows, column) = (rows + 1, 0)
+    }
+
+    runs.append(@runs(at, at + 1))
+    column += @width(at, at + 1)
+  }
+
+  runs
 }
 
 // It has the style of the characters that it stands for, if they all have one.

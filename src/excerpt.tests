@@ -40,3 +40,19 @@ test "a row never passes its edge" (raw: List<u8>, offsets: List<u8>, columns: u
   runs = row(line, [], offsets.map(offset => offset % (line.text.size + 1)), Size(columns) + 1)
   expect tui.row_width(runs) <= Size(columns) + 1
 }
+
+// Returns the rows of a preview whose focus is the part in brackets.
+fn previewed(text: Str, columns: Size, rows: Size) -> List<Text> {
+  focus = Span { start: text.find_or_end('<'), end: text.find_or_end('>') + 1 }
+  runs = around(Line.new(text), [], focus, Room { columns, rows })
+  tui.wrap(runs, columns).map(line => copy line.map(run => run.text).join("").trim_end())
+}
+
+test previewed {
+  "one two <x> three", 10, 2                    => ["one two", "<x> three"]
+  "one <x> three four five six", 10, 2          => ["one <x>", "three fou…"]
+  "zero one two three four five <x>", 10, 2     => ["…hree four", "five <x>"]
+  "zero one two three <x> four five six", 14, 1 => ["…ree <x> four…"]
+  "zero <aaaaa bbbbb ccccc> one", 10, 2         => ["…<aaaaa bb", "bbb ccccc…"]
+  "zero <aaaaa bbbbb cccc>", 10, 2              => ["…<aaaaa bb", "bbb cccc>"]
+}

@@ -3,7 +3,7 @@ import extra/term_ui as ui
 import extra/tui { Run, Style, StyledRange }
 import ./app { App, Review, Step }
 import ./display { Line }
-import ./excerpt
+import ./excerpt { Room }
 import ./menu { Menu }
 import ./outline { Outline }
 import ./pattern { Pattern }
@@ -19,6 +19,9 @@ const min_preview_rows = 3
 const max_preview_rows = 7
 const reserved_rows = 8
 
+// The rows, and the columns, that a panel's frame takes.
+const frame_size = 2
+
 const uses_column = ui.TableColumn { title: "Uses", width: :fixed(7), align: :right }
 const pattern_columns = [uses_column, ui.TableColumn { title: "Pattern" }]
 
@@ -30,13 +33,14 @@ type Request = filter(Text) | select(Size) | accept | go_back | next_spelling
 
 pub fn show(edit app: App) {
   var requests = List<Request>()
-  ui.with_size((_, rows) => ui.component("step {app.steps.size}", () => {
+  ui.with_size((columns, rows) => ui.component("step {app.steps.size}", () => {
+    preview = preview_room(columns, rows)
     if app.review is some(review) {
       review_screen(review, edit requests)
     } else if app.pattern() is some(chosen) and app.steps.last() is some(step) {
-      gap_screen(app, chosen, step, rows, edit requests)
+      gap_screen(app, chosen, step, preview, edit requests)
     } else {
-      patterns_screen(app, rows, edit requests)
+      patterns_screen(app, preview, edit requests)
     }
   }))
 
@@ -54,7 +58,7 @@ pub fn show(edit app: App) {
   }
 }
 
-fn patterns_screen(app: App, rows: Size, edit requests: List<Request>) {
+fn patterns_screen(app: App, preview: Room?, edit requests: List<Request>) {
   menu_panel("Patterns", app.patterns, pattern_columns, edit requests, (item, column) => {
     listed = app.catalog.patterns[item]
     if column == 0 {
@@ -65,25 +69,29 @@ fn patterns_screen(app: App, rows: Size, edit requests: List<Request>) {
     item_label(shown.line, gap_styles(shown, _ => open_gap), app.patterns.partings.of(item))
   })
 
-  if app.patterns.current() is some(row) {
+  if preview is some(room) and app.patterns.current() is some(row) {
     chosen = app.catalog.patterns[row.item]
     example = chosen.commands[row.matched_text]
     shown = Outline.new(chosen, example, chosen.values_of(example))
-    preview("For example", rows, tui.styled_runs(shown.line.text, gap_styles(shown, _ => open_gap)))
+    runs = tui.styled_runs(shown.line.text, gap_styles(shown, _ => open_gap))
+    preview_panel("For example", room, runs)
   }
 
   ui.label(" ↑↓ move   Enter open   Esc quit", style: muted)
 }
 
-fn gap_screen(app: App, chosen: Pattern, step: Step, rows: Size, edit requests: List<Request>) {
+fn gap_screen(app: App, chosen: Pattern, step: Step, preview: Room?, edit requests: List<Request>) {
   picks = app.picks()
   earlier_picks = app.steps.size - 1
-  shown = Outline.new(chosen, chosen.model(), picks)
-  styles = gap_styles(shown, gap => {
-    if gap >= picks.size { open_gap } else if gap == earlier_picks { current_gap } else { picked }
-  })
+  if preview is some(room) {
+    shown = Outline.new(chosen, chosen.model(), picks)
+    styles = gap_styles(shown, gap => {
+      if gap >= picks.size { open_gap } else if gap == earlier_picks { current_gap } else { picked }
+    })
 
-  preview("Command", rows, tui.styled_runs(shown.line.text, styles))
+    runs = excerpt.around(shown.line, styles, shown.gaps[earlier_picks], room)
+    preview_panel("Command", room, runs)
+  }
 
   title = "Values for gap {app.steps.size} of {chosen.gaps.size}"
   columns: List<ui.TableColumn> = if earlier_picks == 0 {
@@ -184,10 +192,15 @@ fn item_label(line: Line, styles: [StyledRange], partings: [Size]) {
   })
 }
 
-fn preview(title: Str, screen_rows: Size, take runs: List<Run>) {
-  room = min(screen_rows - reserved_rows, max_preview_rows)
-  if room < min_preview_rows { return }
-  ui.panel(title, height: :at_most(room), () => ui.styled_text(runs))
+// Returns the room inside a preview's frame, or none if the screen is too small for one.
+fn preview_room(screen_columns: Size, screen_rows: Size) -> Room? {
+  rows = min(screen_rows - reserved_rows, max_preview_rows)
+  if rows < min_preview_rows { return none }
+  Room { columns: try Size.of(screen_columns - frame_size), rows: rows - frame_size }
+}
+
+fn preview_panel(title: Str, room: Room, take runs: List<Run>) {
+  ui.panel(title, height: :at_most(room.rows + frame_size), () => ui.styled_text(runs))
 }
 
 fn gap_styles(shown: Outline, style_of: fn(Size) -> Style) -> List<StyledRange> {
