@@ -60,6 +60,36 @@ test "--shell overrules the guess" {
   expect pick("echo 'a\\\nb'\n", ["\r\r"]) == 0 and printed() == "echo 'a\nb'\n"
 }
 
+// zsh writes the ß in this name with other bytes.
+fn zsh_line() -> List<u8> { concat(["scp Grö", [u8(0xc3), 0x83, 0xbf], "e.txt web:\n"]) }
+
+test "a history in a zsh folder is zsh's, wherever its path comes from" {
+  path = each("zsh/history", ".zsh/history")
+  Fs.files[path] = zsh_line()
+  if each(true, false) {
+    Env.arguments = [path]
+  } else {
+    Env.arguments = []
+    Env.vars["HISTFILE"] = path
+  }
+
+  expect pick("", ["\r\r"]) == 0 and printed() == "scp Größe.txt web:\n" and Log.lines.is_empty()
+}
+
+test "it isn't if --shell or its name says bash, or if the folder is further up" {
+  (options, path) =
+    each(("--shell bash", "zsh/history"), ("", "zsh/bash_history"), ("", "zsh/old/history"))
+  Fs.files[path] = zsh_line()
+  Env.arguments = "{options} {path}".words().map(word => copy word)
+  expect pick("", ["\r\r"]) == 0 and printed() == zsh_line()
+}
+
+test "a loop in a zsh folder's history is one command" {
+  Fs.files["zsh/history"] = "for x in a b\\\ndo echo $x\\\ndone\n".bytes
+  Env.arguments = ["zsh/history"]
+  expect pick("", ["\r\r"]) == 0 and printed() == "for x in a b\ndo echo $x\ndone\n"
+}
+
 test "Esc prints nothing" { expect pick("ls\n", ["\x1b"]) == 1 and printed().is_empty() }
 
 test "Ctrl-C prints nothing" {
