@@ -80,6 +80,41 @@ test "the shell is guessed from the file's name or its first line" {
   expect guess_shell("/home/zsh/.bash_history", "ls\n: 1:0;ls\n") == :bash
 }
 
+test "each clue to the shell counts, however the path is written" {
+  above = each("", "/", "./", "../", "/home/zsh/", "bash/")
+  (folder, is_zsh_folder) = each(
+    ("zsh", true),
+    (".zsh", true),
+    ("my-zsh.d", true),
+    ("zsh-and-bash", true),
+    ("old", false),
+    ("..", false),
+  )
+
+  // The name says which shell it is, unless it leaves that to the folder.
+  names: List<(Str, Shell?)> = [
+    ("history", none),
+    ("bash_history", :bash),
+    ("old.bash", :bash),
+    (".zsh_history", :zsh),
+    ("bash_to_zsh", :zsh),
+    (".zhistory", :zsh),
+    (".histfile", :zsh),
+  ]
+
+  for slash in ["/", "//", "/./", "/.//./"] {
+    for (name, named) in names {
+      path = "{above}{folder}{slash}{name}"
+      expect guess_shell(path, "ls\n") == (named else if is_zsh_folder { :zsh } else { :bash })
+      expect guess_shell(path, ": 1:0;ls\n") == :zsh
+    }
+  }
+}
+
+test "a path that names no folder has no zsh folder" {
+  expect guess_shell(each("history", "./history", "/history", ""), "ls\n") == :bash
+}
+
 test "any file can be read, and each command has a word" (file: List<u8>, shell: Shell) {
   expect parse(file, shell).all(command => not words.split(command).words.is_empty())
 }
