@@ -1,7 +1,6 @@
 # Notes
 
 ## Open questions about the spec
-- **Should the guess at the shell look further?** A zsh history with no times and a name such as `zsh/history` is read as bash's unless she passes `--shell zsh`, which garbles some non-ASCII names and cuts up longer commands. The folder's name or `$SHELL` could decide it, but would sometimes misread a bash history.
 - **Does every difference have to be visible?** A zero-width space isn't shown, even in the review.
 
 ## Rules that must always hold
@@ -17,7 +16,7 @@
 - "A few" positions are three words, or four in a command of 8 or 9 words, or five in a longer one.
 - The rule about programs stops where README.md's table says.
 - A combination is new when no command anywhere in the history has the same words. Spacing doesn't count, but quoting does, so `'a'` and `a` are different values.
-- The history is taken to be zsh's if the file's name has "zsh" in it, or is .zhistory or .histfile, or if its first line has a zsh time. Otherwise it's bash's.
+- The folder that holds the history is the last one that its path names, so `zsh/./history` is in a zsh folder. `history` and `zsh/old/../history` aren't, wherever they lead.
 - In bash's history a line is a command, unless it follows a timestamp and leaves a quote, a block, a pipeline or a here-document open. Then the command runs until that's closed. If it never is, or has a `$(…)` or `<(…)` of several lines, it runs up to the next timestamp.
 - Some different histories are saved as the same bytes, and have one reading. Without timestamps, each line of a longer bash command is a command, so a line of a here-document is offered as one that she has used. A bash line such as `#42` is a timestamp. Without times, a zsh command that starts with `\:` loses its backslash.
 - Blank lines, timestamps and, in bash's history, a CR at the end of a line aren't part of any command.

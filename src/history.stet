@@ -20,11 +20,15 @@ pub fn parse(file: [u8], shell: Shell) -> List<List<u8>> {
   commands
 }
 
-// zsh only marks its files if it's set to save times, so the file's name is a clue too.
+// zsh only marks its files if it's set to save times, so the names of the file and of its folder
+// are clues too.
 pub fn guess_shell(path: Str, file: [u8]) -> Shell {
-  name = path.cut_last('/').1 else path
+  var parts = path.split('/').filter(part => part is not "" | ".")
+  name = parts.pop() else ""
+  is_in_zsh_folder = parts.last() is some(folder) and folder.contains("zsh")
   is_zsh = name.contains("zsh")
     or name is ".zhistory" | ".histfile"
+    or (is_in_zsh_folder and not name.contains("bash"))
     or after_zsh_time(file.cut('\n').0) is not none
   if is_zsh { :zsh } else { :bash }
 }
