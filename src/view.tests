@@ -496,3 +496,21 @@ test "a preview shows the gap that's being filled, and marks what it leaves out"
     player.check_preview(whole, values[current], (columns, rows))
   }
 }
+
+const lookalikes: List<Text> = ["ping web1", "ping web1\u{a0}", "ping web1\u{200b}"]
+
+test "an invisible character is shown by its bytes, and printed as it is" {
+  var player = Player.of(lookalikes)
+  _ = player.press("\r")
+  expect player.listed() == [`web1\xe2\x80\x8b`, `web1\xc2\xa0`, "web1"]
+  screen = player.press("\r")
+  expect screen.contains(`ping web1\xe2\x80\x8b`) and screen.contains("Used 1 time before")
+  _ = player.press("\r")
+  expect player.has_accepted("ping web1\u{200b}", is_new: false)
+}
+
+test "other scripts are shown as they are" {
+  var player = Player.of(["cat Größe", "cat 日本"])
+  _ = player.press("\r")
+  expect player.listed() == ["日本", "Größe"]
+}
