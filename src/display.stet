@@ -71,3 +71,17 @@ expect Line.new("a日e\u{301}\u{202e}\t\\x09").boundaries() == [0, 1, 4, 7, 19, 
 test "nothing unsafe reaches the screen" (raw: List<u8>) {
   expect not text(raw).chars.any(char => char.is_unsafe_to_print())
 }
+
+test "a character is spelled if it's a control, a format or an unusual space, and otherwise isn't" {
+  for code in 0..=0x10ffff {
+    char = Char.of(u32(code)) else continue
+    raw = "{char}"
+    if char == '\n' { continue }
+    is_spelled = char != ' ' and unicode.category(char).label is "Cc" | "Cf" | "Zs" | "Zl" | "Zp"
+    if is_spelled or char.is_unsafe_to_print() {
+      expect text(raw) == raw.bytes.map(byte => "\\x{Int(byte).hex(2)}").join("")
+    } else {
+      expect text(raw) == raw
+    }
+  }
+}

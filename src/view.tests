@@ -514,3 +514,32 @@ test "other scripts are shown as they are" {
   _ = player.press("\r")
   expect player.listed() == ["日本", "Größe"]
 }
+
+test "every screen spells such a character, and the filter finds it as it's typed or as it's shown" {
+  (hidden, spelled) = each(
+    ("\u{a0}", `\xc2\xa0`),
+    ("\u{ad}", `\xc2\xad`),
+    ("\u{200d}", `\xe2\x80\x8d`),
+    ("\u{3000}", `\xe3\x80\x80`),
+    ("\u{feff}", `\xef\xbb\xbf`),
+    ("\u{e0041}", `\xf3\xa0\x81\x81`),
+  )
+  typed = each(hidden, spelled)
+  var player = Player.of(["cat{hidden} a{hidden}b", "cat{hidden} ab", "cat ab"])
+  command = "cat{spelled} a{spelled}b"
+
+  screen = player.press("A{typed}b")
+  expect player.listed() == ["cat{spelled} ‹1›"] and screen.contains(command)
+  expect screen.contains("Filter: A{spelled}b")
+
+  _ = player.press("\ra{typed}B")
+  expect player.listed() == ["a{spelled}b"] and player.previewed() == [command]
+  expect player.press("\r").contains(command)
+  _ = player.press("\r")
+  expect player.has_accepted("cat{hidden} a{hidden}b", is_new: false)
+}
+
+test "a tab that's pasted into the filter separates its words" {
+  var player = Player.new(history)
+  expect player.press("\x1b[200~notes\tscp\x1b[201~").contains("1 of 3")
+}
