@@ -1,7 +1,7 @@
 # Notes
 
 ## Open questions about the spec
-- **Does every difference have to be visible?** A zero-width space isn't shown, even in the review.
+None.
 
 ## Rules that must always hold
 1. I can rebuild every command in my history from its pattern, byte for byte, with its quotes and spacing.
@@ -32,4 +32,5 @@
 - In a row that's cut, a letter with its accents is one character, and so is all that's spelled out for one. If even the first ten and the last place don't fit, that place's surroundings go first, and then the end of those ten. Spare room shows the parts that fit whole, and then more of the start.
 - A preview has five rows at most. On a gap's screen it always shows that gap's value, or its start if the value alone is too long, with `…` for what's left out. While nothing matches, it shows the gap's number.
 - On a short screen the preview shrinks or goes, so that the list stays. The list needs 6 rows.
-- The screen shows a line break as ↵, and a control character or a byte that isn't UTF-8 as `\xNN`. The printed command has the bytes themselves.
+- The screen shows a line break as ↵, and shows as `\xNN` each byte of a control character, of a format character (Unicode's category Cf), of a space other than the ordinary one, and of whatever isn't UTF-8. The printed command has the bytes themselves.
+- Such a character is spelled in the same way once it's typed or pasted into a filter, so either form finds it. A tab there is a space.

@@ -151,8 +151,11 @@ pub fn App.picks(self) -> List<List<u8>> {
 }
 
 // Only the latest menu can change, and none can while she's reviewing.
-pub fn App.set_filter(edit self, filter: Str) {
+pub fn App.set_filter(edit self, typed: Str) {
   if @review is not none { return }
+
+  // It's spelled as the rows are, so that a hidden character can be both seen and found.
+  filter = display.text(typed.replace("\t", " "))
   if edit @steps.last() is some(step) {
     step.menu.set_filter(filter)
   } else {

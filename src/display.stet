@@ -17,7 +17,7 @@ pub fn Line.new(raw: [u8]) -> Line {
   line
 }
 
-// Spells out whatever a terminal would act on or couldn't draw, so that nothing is hidden.
+// Spells out what isn't UTF-8 and what couldn't be seen, so that nothing is hidden.
 pub fn Line.add(edit self, raw: [u8]) {
   var at = 0
   while at < raw.size {
@@ -29,7 +29,7 @@ pub fn Line.add(edit self, raw: [u8]) {
     } else if raw.decode_char(at) is some((char, size)) {
       if char == '\n' {
         @text.add("↵")
-      } else if char.is_unsafe_to_print() {
+      } else if needs_spelling(char) {
         @spell(raw[at..at + size])
       } else {
         @text.push_char(char)
@@ -41,6 +41,12 @@ pub fn Line.add(edit self, raw: [u8]) {
       at += 1
     }
   }
+}
+
+// Whether a terminal would act on the character, or draw it as nothing or as an ordinary space.
+fn needs_spelling(char: Char) -> Bool {
+  char.is_unsafe_to_print()
+    or (char != ' ' and unicode.category(char) is :format | :space_separator)
 }
 
 fn Line.spell(edit self, character: [u8]) {
