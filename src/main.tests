@@ -107,6 +107,15 @@ test "it says so if there's no terminal" {
   expect pick("ls\n", []) == 2 and Log.lines.any(line => line.contains("can't use the terminal"))
 }
 
+test "it says where keys and the history come from if its input is a pipe, even with no history" {
+  Terminal.has_piped_input = true
+  Env.arguments = [each("history", "missing")]
+  expect pick("ls\n", ["\r\r"]) == 2 and Stdout.out.is_empty()
+  [message] = Log.lines else panic("there's one message")
+  expect message.contains("keys are read from standard input, so it has to be the terminal")
+  expect message.contains("history is read from a file")
+}
+
 test "a wrong option prints no command" {
   Env.arguments = ["--shell", "fish", "history"]
   expect pick("ls\n", []) == 2 and Stdout.out.is_empty()

@@ -9,16 +9,16 @@ import termios
 
 
 class Picker:
-    def __init__(self, *arguments):
+    def __init__(self, *arguments, stdin=None):
         self.keyboard, self.terminal = pty.openpty()
         fcntl.ioctl(self.terminal, termios.TIOCSWINSZ, struct.pack("4H", 24, 100, 0, 0))
         self.process = subprocess.Popen(
             [os.environ["PROGRAM"], *arguments],
-            stdin=self.terminal,
+            stdin=self.terminal if stdin is None else stdin,
             stdout=subprocess.PIPE,
             stderr=subprocess.PIPE,
             start_new_session=True,
-            preexec_fn=lambda: fcntl.ioctl(0, termios.TIOCSCTTY, 0),
+            preexec_fn=lambda: fcntl.ioctl(self.terminal, termios.TIOCSCTTY, 0),
         )
 
     def press(self, keys, until):

@@ -1,6 +1,7 @@
 #!/usr/bin/env python3
 """Picks a command with the built program, and checks that only the command reaches the pipe."""
 import os
+import subprocess
 
 from driver import Picker
 
@@ -21,3 +22,10 @@ picker.process.stdout.close()
 picker.press(b"\r\r", until=b"\x1b[?1049l")
 assert picker.process.wait(timeout=60) == 2
 assert b"can't print the command" in picker.process.stderr.read()
+
+# At a terminal, as in `echo ls | histpick history` and `histpick history < /dev/null`.
+for stdin, piped in [(subprocess.PIPE, b"ls\n"), (subprocess.DEVNULL, None)]:
+    picker = Picker("history", stdin=stdin)
+    output, messages = picker.process.communicate(piped, timeout=60)
+    assert (picker.process.returncode, output) == (2, b""), messages
+    assert b"standard input" in messages, messages
