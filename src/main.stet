@@ -94,6 +94,9 @@ fn print(app: App) {
 }
 
 fn main() -> u8 {
+  // The screen is only tried once standard input is known to be the terminal.
+  claim before run_on_screen(_) { Terminal.is_terminal(:input) returned true }
+
   // A command is printed once at most, and not after Ctrl-C or a signal.
   claim print.calls.size <= 1
   claim before print(_) { last run_on_screen returned :quit }
