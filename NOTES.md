@@ -31,6 +31,7 @@ None.
 - A row that fits is shown whole. One that's cut has its end as a place where it differs, if another row goes on from there. Filtering and scrolling don't change how a row is cut, and a pattern's gaps keep their color.
 - In a row that's cut, a letter with its accents is one character, and so is all that's spelled out for one. If even the first ten and the last place don't fit, that place's surroundings go first, and then the end of those ten. Spare room shows the parts that fit whole, and then more of the start.
 - A preview has five rows at most. On a gap's screen it always shows that gap's value, or its start if the value alone is too long, with `…` for what's left out. While nothing matches, it shows the gap's number.
+- If standard input isn't a terminal, it says that keys are read from there and the history from a file, and exits with 2. That comes before any trouble with the history.
 - On a short screen the preview shrinks or goes, so that the list stays. The list needs 6 rows.
 - The screen shows a line break as ↵, and shows as `\xNN` each byte of a control character, of a format character (Unicode's category Cf), of a space other than the ordinary one, and of whatever isn't UTF-8. The printed command has the bytes themselves.
 - Such a character is spelled in the same way once it's typed or pasted into a filter, so either form finds it. A tab there is a space.

@@ -31,6 +31,8 @@ const time_to_stop = 5s
 
 const new_label: LogLine = "histpick: NEW: you have never used this combination"
 
+const redirected_input: LogLine = "histpick: keys are read from standard input, so it has to be the terminal. The history is read from a file, as in: histpick FILE"
+
 const exit_nothing_chosen: u8 = 1
 const exit_trouble: u8 = 2
 const exit_interrupted: u8 = 130  // as a shell reports Ctrl-C
@@ -120,6 +122,8 @@ fn main() -> u8 {
   }
 
   options = cli.read<Options>("histpick") catch e { return cli.report(e) }
+  if not Terminal.is_terminal(:input) { return io.report(exit_trouble, redirected_input) }
+
   commands = read_history(options) catch e {
     return io.report(exit_trouble, "histpick: can't read the history: {e}")
   }

@@ -104,6 +104,11 @@ test "the terminal is put back after SIGTERM" {
 
 test "it says so if there's no terminal" {
   Terminal.attached = false
+  expect pick("ls\n", []) == 2 and Log.lines == [redirected_input]
+}
+
+test "it says so if the terminal can't be used" {
+  Terminal.set_input_mode.answer_next(:failed(:denied))
   expect pick("ls\n", []) == 2 and Log.lines.any(line => line.contains("can't use the terminal"))
 }
 
