@@ -21,3 +21,13 @@ assert picker.finish(b"\r") == (
     b"rsync -avz 'report 64321.pdf' admin@host299:/srv\n",
     b"histpick: NEW: you have never used this combination\n",
 )
+
+# Each of 100,000 values is too wide, and the latest has to show where it parts from the rest.
+folder = "s3://company-prod-backups-eu-west-1/databases/postgres/shop/daily/full/compressed/2026/12"
+with open("history", "w") as file:
+    file.writelines(f"restore {folder}/shop-{i:06}.dump\n" for i in range(100_000))
+
+picker = Picker("history")
+picker.press(b"", until=b"100,000")
+picker.press(b"\r", until=b"-099998.dump")
+assert picker.finish(b"\x1b[B\r\r") == (0, f"restore {folder}/shop-099998.dump\n".encode(), b"")
