@@ -129,3 +129,13 @@ pub fn Pattern.fill(self, values: [List<u8>]) -> List<List<u8>> {
     if @gaps.find(position) is some(gap) { values[gap] } else { @model().words[position].text }
   })
 }
+
+// Whether the command that has these values in its gaps splits back into just those words, each
+// with the role that it has in the pattern.
+pub fn Pattern.takes(self, values: [List<u8>]) -> Bool {
+  require values.size == @gaps.size
+
+  texts = @fill(values)
+  made = Command.new(@model().respell(texts), Usage {})
+  made.has_words(texts) and made.shape == @model().shape
+}
