@@ -44,7 +44,7 @@ pub fn Line.add(edit self, raw: [u8]) {
 }
 
 // Whether a terminal would act on the character, or draw it as nothing or as an ordinary space.
-fn needs_spelling(char: Char) -> Bool {
+pub fn needs_spelling(char: Char) -> Bool {
   char.is_unsafe_to_print()
     or (char != ' ' and unicode.category(char) is :format | :space_separator)
 }
