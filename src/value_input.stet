@@ -25,7 +25,13 @@ pub fn Field.handle(edit self, event: tui.Event) -> Bool {
     :key(:enter | :up | :down, _) | :key(:char('j' | 'n' | 'p'), :ctrl) => false
     :key(:char(char), :plain) if needs_stand_in(char) => @insert("{char}")
     :paste(text) => @insert(as_pasted(text))
-    else => @editor.handle_event(event)
+    else => {
+      // Even a key that the editor doesn't use would end its undo step.
+      var changed = @editor
+      if not changed.handle_event(event) { return false }
+      @editor = changed
+      true
+    }
   }
 }
 

@@ -72,6 +72,11 @@ test "the keys do what they do in the filter" (choices: List<u8>) {
   }
 }
 
+test "a key that does nothing doesn't change what's undone" {
+  events = keys("a") + [:key(:char('a'), :alt)] + keys("b") + [:key(:char('_'), :ctrl)]
+  expect after("x", events).value() == "x"
+}
+
 test "Esc, Tab, Ctrl-C, Ctrl-L and Ctrl-Z are left for others" {
   var field = after("a", keys("b"))
   event: tui.Event = if each(true, false) {
