@@ -2,16 +2,16 @@
 //
 // She opens a pattern, takes a step for each of its gaps, and reviews the result. A menu keeps its
 // filter and selection while she's further on, so the selections are her picks, and going back
-// finds them as she left them.
+// finds them as she left them. So does a line that she has written in.
 import ./catalog { Catalog, Finished }
 import ./command { Command }
 import ./display
 import ./menu { Menu }
 import ./outline
 import ./pattern { Pattern }
-import ./ranking { Choice }
-
-pub data Step { choices: List<Choice>, menu: Menu }
+import ./ranking
+import ./refusal { Refusal }
+import ./step { Step }
 
 // `spelling` says which spacing of a used command is shown.
 pub data Review { finished: Finished, spelling: Size = 0 }
@@ -24,6 +24,8 @@ pub type App {
   pub readonly catalog: Catalog,
   pub readonly patterns: Menu,
   pub readonly steps: List<Step> = [],
+  // Why Enter didn't take the open line, until she changes it.
+  pub readonly refused: Refusal? = none,
   pub readonly review: Review? = none,
   pub readonly outcome: Outcome? = none,
 }
@@ -116,9 +118,6 @@ spec fn opened(catalog: Catalog, patterns: Menu) -> Pattern? {
 
 spec fn picks_of(steps: [Step]) -> [List<u8>] { steps.map(step => step.pick() else []) }
 
-// Returns the selected value, or none if nothing passes the filter.
-fn Step.pick(self) -> read List<u8>? { @choices[try @menu.current()?.item].value }
-
 pub fn App.new(take catalog: Catalog) -> App {
   // A pattern is found by any of its commands, so the filter can name a value in a gap.
   patterns = Menu.new(
@@ -143,16 +142,22 @@ pub fn Review.answer(self) -> Answer {
 
 pub fn App.pattern(self) -> read Pattern? { @catalog.patterns[try @patterns.current()?.item] }
 
-// The selected value of each step. The last is left out if its menu is empty.
+// The value of each step. The last is left out if it has none.
 pub fn App.picks(self) -> List<List<u8>> {
   claim if every step in @steps { step.pick() is not none } { result == picks_of(@steps) }
 
   @steps.filter_map(step => step.pick())
 }
 
-// Only the latest menu can change, and none can while she's reviewing.
+// Returns what's in the line, if she's writing in one.
+pub fn App.line(self) -> read List<u8>? {
+  if @review is not none { return none }
+  try (try @steps.last()).line
+}
+
+// Only the latest menu can change, and none can while she's writing or reviewing.
 pub fn App.set_filter(edit self, typed: Str) {
-  if @review is not none { return }
+  if @review is not none or @line() is not none { return }
 
   // It's spelled as the rows are, so that a hidden character can be both seen and found.
   filter = display.text(typed.replace("\t", " "))
@@ -164,11 +169,28 @@ pub fn App.set_filter(edit self, typed: Str) {
 }
 
 pub fn App.select(edit self, row: Size) {
-  if @review is not none { return }
+  if @review is not none or @line() is not none { return }
   if edit @steps.last() is some(step) { step.menu.select(row) } else { @patterns.select(row) }
 }
 
-// Takes what's selected, and goes on to the next gap, to the review, or to the end.
+pub fn App.open_line(edit self) {
+  if @review is not none or @line() is not none { return }
+  if edit @steps.last() is some(step) { step.open_line() }
+}
+
+pub fn App.write(edit self, take line: List<u8>) {
+  if @line() is none { return }
+  if edit @steps.last() is some(step) { step.line = line }
+  @refused = none
+}
+
+fn App.line_refusal(self) -> Refusal? {
+  step = try @steps.last()
+  if step.line is none { return none }
+  refusal.of(try @pattern(), @steps.size - 1, step.pick() else [])
+}
+
+// Takes what's selected or written, and goes on to the next gap, to the review, or to the end.
 pub fn App.accept(edit self) {
   // Nothing is accepted but the command that's under review, with its label.
   claim @outcome
@@ -186,23 +208,33 @@ pub fn App.accept(edit self) {
     return
   }
 
+  @refused = @line_refusal()
+  if @refused is not none { return }
   chosen = @pattern() else return
   if @steps.last() is some(step) and step.pick() is none { return }
   prove every step in @steps { step.pick() is not none }
   picks = @picks()
   if picks.size == chosen.gaps.size {
+    if @steps.any(step => step.line is not none) and not chosen.takes(picks) {
+      panic("values that each fit their gap also fit together")
+    }
+
     @review = Review { finished: @catalog.finish(chosen, picks) }
   } else {
-    choices = @catalog.choices(chosen, picks)
-    labels = choices.map(choice => display.text(choice.value))
-    menu = Menu.new(labels, labels.map(label => [label]))
-    @steps.push(Step { choices, menu })
+    @steps.push(Step.new(@catalog.choices(chosen, picks)))
   }
 }
 
 pub fn App.go_back(edit self) {
   if @outcome is not none { return }
-  if @review is not none { @review = none } else if @steps.pop() is none { @outcome = :abandoned }
+  @refused = none
+  if @review is not none {
+    @review = none
+  } else if edit @steps.last() is some(step) and step.line is not none {
+    step.line = none
+  } else if @steps.pop() is none {
+    @outcome = :abandoned
+  }
 }
 
 pub fn App.next_spelling(edit self) {

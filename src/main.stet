@@ -10,6 +10,7 @@ import extra/term_ui as ui
 import ./app { App }
 import ./catalog { Catalog }
 import ./history
+import ./value_input { Field }
 import ./view
 
 // The command is only ever printed.
@@ -57,11 +58,12 @@ fn read_history(options: Options) -> List<List<u8>> {
 
 // The screen is drawn on the terminal even if the output is captured, as in `x=$(histpick)`.
 fn run_on_screen(edit app: App) -> ui.Ending {
+  var field = Field.new("")
   (ending, received) = terminal.take_over_output(() => {
     terminal.full_screen(time_to_stop, screen => with ScreenIo = screen.io() {
       ui.run_without_undo(
         ui.Options { uses_mouse: false },
-        (edit provider) => with ui.View = edit provider { view.show(edit app) },
+        (edit provider) => with ui.View = edit provider { view.show(edit app, edit field) },
       )
     })
   })

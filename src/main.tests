@@ -139,3 +139,24 @@ test "it says so if the history is missing" {
 test "it says so if the history is empty" {
   expect pick("\n", []) == 2 and Log.lines.any(line => line.contains("has no commands"))
 }
+
+test "a written value is printed, and labeled as new" {
+  expect pick("ping -c 3 web01\nping -c 3 web02\n", ["\rdb7\r\t\r\r"]) == 0
+  expect printed() == "ping -c 3 db7\n" and Log.lines == [new_label]
+}
+
+test "a byte that's spelled out is one character in the line, and what's typed is literal" {
+  name = concat(["caf", [u8(0xe9)], ".txt"])
+  erase = "\x7f".repeat(5)
+  (keys, value) = each(
+    (".bak", concat([name, ".bak"])),
+    (erase[..], concat(["caf"])),
+    ("{erase}\\xe9"[..], concat([`caf\xe9`])),
+  )
+  expect pick(concat(["cat x\ncat ", name, "\n"]), ["\r\t", keys, "\r\r"]) == 0
+  expect Stdout.out.contains(`caf\xe9.txt`) and printed() == concat(["cat ", value, "\n"])
+}
+
+test "Ctrl-C in the line prints nothing" {
+  expect pick("ls a\nls b\n", ["\r\tc", "\x03"]) == 130 and printed().is_empty()
+}

@@ -1,18 +1,21 @@
 // What the screen shows, and what each key does.
 import extra/term_ui as ui
 import extra/tui { Run, Style, StyledRange }
-import ./app { App, Review, Step }
+import ./app { App, Review }
 import ./display { Line }
 import ./excerpt { Room }
 import ./menu { Menu }
 import ./outline { Outline }
 import ./pattern { Pattern }
+import ./step { Step }
+import ./value_input { Field }
 
 const muted = Style { dim: true }
 const open_gap = Style { color: :cyan }
 const picked = Style { color: :green, bold: true }
 const current_gap = Style { color: :cyan, bold: true, reverse: true }
 const new_label = Style { color: :yellow, bold: true, reverse: true }
+const warning = Style { color: :red, bold: true }
 
 // A preview, with its frame, only gets the rows that three of the list's and the keys leave.
 const min_preview_rows = 3
@@ -29,37 +32,59 @@ const value_column = ui.TableColumn { title: "Value" }
 const company_column = ui.TableColumn { title: "With picks", width: :fixed(10) }
 
 // What a key or a widget asks for. It's applied once the screen has been described.
-type Request = filter(Text) | select(Size) | accept | go_back | next_spelling
+type Request = filter(Text) | select(Size) | open_line | write | accept | go_back | next_spelling
 
-pub fn show(edit app: App) {
+// `field` has the cursor and the undo steps of the line that's open.
+pub fn show(edit app: App, edit field: Field) {
   var requests = List<Request>()
   ui.with_size((columns, rows) => ui.component("step {app.steps.size}", () => {
     preview = preview_room(columns, rows)
     if app.review is some(review) {
       review_screen(review, edit requests)
     } else if app.pattern() is some(chosen) and app.steps.last() is some(step) {
-      gap_screen(app, chosen, step, preview, edit requests)
+      gap_screen(app, chosen, step, preview, field, edit requests)
     } else {
       patterns_screen(app, preview, edit requests)
     }
   }))
+
+  if app.line() is not none {
+    ui.intercept_keys(event => line_key(event, edit field, edit requests))
+  }
 
   if ui.is_pressed(:escape) { requests.push(:go_back) }
   for request in requests {
     match request {
       :filter(text) => app.set_filter(text)
       :select(row) => app.select(row)
+      :open_line => app.open_line()
+      :write => app.write(field.value())
       :accept => app.accept()
       :go_back => app.go_back()
       :next_spelling => app.next_spelling()
     }
 
+    if request is :open_line | :go_back and app.line() is some(line) { field = Field.new(line) }
     if app.outcome is not none { return ui.quit() }
   }
 }
 
+// Takes every key but those that work everywhere, so that the table under the line doesn't scroll.
+fn line_key(event: tui.Event, edit field: Field, edit requests: List<Request>) -> Bool {
+  match event {
+    :key(:escape, _) | :key(:char('c' | 'l' | 'z'), :ctrl) => return false
+    :key(:enter, :plain) => requests.push(:accept)
+    else => {
+      before = field.value()
+      if field.handle(event) and field.value() != before { requests.push(:write) }
+    }
+  }
+
+  true
+}
+
 fn patterns_screen(app: App, preview: Room?, edit requests: List<Request>) {
-  menu_panel("Patterns", app.patterns, pattern_columns, edit requests, (item, column) => {
+  menu_panel("Patterns", app.patterns, none, pattern_columns, edit requests, (item, column) => {
     listed = app.catalog.patterns[item]
     if column == 0 {
       return ui.label(listed.usage().count.with_commas(), align: :right)
@@ -80,7 +105,14 @@ fn patterns_screen(app: App, preview: Room?, edit requests: List<Request>) {
   ui.label(" ↑↓ move   Enter open   Esc quit", style: muted)
 }
 
-fn gap_screen(app: App, chosen: Pattern, step: Step, preview: Room?, edit requests: List<Request>) {
+fn gap_screen(
+  app: App,
+  chosen: Pattern,
+  step: Step,
+  preview: Room?,
+  field: Field,
+  edit requests: List<Request>,
+) {
   picks = app.picks()
   earlier_picks = app.steps.size - 1
   if preview is some(room) {
@@ -100,7 +132,8 @@ fn gap_screen(app: App, chosen: Pattern, step: Step, preview: Room?, edit reques
     [uses_column, company_column, value_column]
   }
 
-  menu_panel(title, step.menu, columns, edit requests, (item, column) => {
+  open_field: read Field? = if step.line is none { none } else { field }
+  menu_panel(title, step.menu, open_field, columns, edit requests, (item, column) => {
     choice = step.choices[item]
     style = if choice.shared_picks == earlier_picks { Style {} } else { muted }
     match column {
@@ -114,7 +147,14 @@ fn gap_screen(app: App, chosen: Pattern, step: Step, preview: Room?, edit reques
     }
   })
 
-  ui.label(" ↑↓ move   Enter pick   Esc back", style: muted)
+  if app.refused is some(reason) {
+    ui.label(" {reason.message}", style: warning)
+  } else if step.line is not none {
+    ui.label(" Enter pick   Esc back to the list", style: muted)
+  } else {
+    ui.label(" ↑↓ move   Enter pick   Tab write   Esc back", style: muted)
+    if ui.is_pressed(:tab) { requests.push(:open_line) }
+  }
 }
 
 // Says how many of the earlier picks a value has accompanied.
@@ -152,10 +192,12 @@ fn review_screen(review: Review, edit requests: List<Request>) {
   if ui.is_pressed(:enter) { requests.push(:accept) }
 }
 
-// Letters go to the filter and the arrows to the table. `cell` draws an item's column.
+// Letters go to the filter and the arrows to the table. An open field takes the filter's place,
+// and the table stays, so that it keeps its scroll position. `cell` draws an item's column.
 fn menu_panel(
   title: Str,
   menu: Menu,
+  open_field: read Field?,
   columns: [ui.TableColumn],
   edit requests: List<Request>,
   cell: fn(Size, Size),
@@ -163,6 +205,11 @@ fn menu_panel(
   ui.panel(title, height: :fill, () => {
     var filter = menu.filter
     ui.row(gap: 1, () => {
+      if open_field is some(field) {
+        ui.label("Write:", style: open_gap)
+        return field.show()
+      }
+
       ui.label("Filter:", style: muted)
       if ui.text_input("filter", edit filter, placeholder: "type to search") {
         requests.push(:accept)

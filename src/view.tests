@@ -17,14 +17,14 @@ const history: List<Str> = [
   "ls",
 ]
 
-type Player { app: App, session: ui.Session }
+type Player { app: App, session: ui.Session, field: Field = Field.new("") }
 
 fn Player.new(lines: [Str], size: (Int, Int) = (70, 16)) -> Player {
   Player { app: App.new(Catalog.new(samples.entries(lines))), session: ui.Session.new(size) }
 }
 
 fn Player.render(edit self) -> tui.Frame {
-  @session.render((edit provider) => with ui.View = edit provider { show(edit @app) })
+  @session.render((edit provider) => with ui.View = edit provider { show(edit @app, edit @field) })
 }
 
 // Returns the screen's text with each run of spaces as one, so that a test needn't count columns.
@@ -542,4 +542,121 @@ test "every screen spells such a character, and the filter finds it as it's type
 test "a tab that's pasted into the filter separates its words" {
   var player = Player.new(history)
   expect player.press("\x1b[200~notes\tscp\x1b[201~").contains("1 of 3")
+}
+
+const up = "\x1b[A"
+const left = "\x1b[D"
+const backspace = "\x7f"
+
+// Opens the line unless it's open, and replaces what's in it.
+fn rewrite(value: Str) -> Text { "\t\x05\x15{value}" }
+
+// Starts at the first gap of a history's only pattern.
+fn Player.at_first_gap(lines: [Str], size: (Int, Int) = (80, 24)) -> Player {
+  var player = Player.new(lines, size)
+  expect player.app.catalog.patterns.size == 1
+  _ = player.press("\r")
+  player
+}
+
+fn Player.prints(edit self, keys: Str, text: Str, is_new: Bool = true) -> Bool {
+  _ = @press(keys)
+  @has_accepted(text, is_new)
+}
+
+const pings: List<Str> = ["ping -c 3 web01", "ping -c 3 web02"]
+
+test "Tab opens a line with the selected value, which is still open after going back" {
+  var player = Player.at_first_gap(pings)
+  list = player.press("")
+  expect list.contains("Tab write") and player.press("\t").contains("Write: web02 ")
+  _ = player.press("{backspace}{backspace}13")
+  expect player.previewed() == ["ping -c 3 web13"] and player.press("\r").contains("NEW")
+  expect player.press(escape).contains("Write: web13 ")
+  expect player.press(escape) == list and player.previewed() == ["ping -c 3 web02"]
+
+  expect player.press("db7\r").contains("Nothing matches") and player.app.review is none
+  expect player.press("\t").contains("Write: db7 ") and player.prints("\r\r", "ping -c 3 db7")
+}
+
+test "a past value that's written isn't new" {
+  var player = Player.at_first_gap(pings)
+  screen = player.press("\t{backspace}1\r")
+  expect screen.contains("Used 1 time before") and not screen.contains("NEW")
+  expect player.prints("\r", "ping -c 3 web01", is_new: false)
+}
+
+const cats: List<Str> = ["cat a.txt | wc -l", "cat b.txt | wc -l"]
+
+test "a refused value stays on the line with its reason, on a short screen too" {
+  (value, reason) = each(
+    ("", "empty"),
+    ("  ", "empty"),
+    ("my notes.txt", "Use quotes"),
+    ("a;reboot", "operator"),
+    ("a>b", "operator"),
+    ("'a", "left open"),
+    (`a\`, "left open"),
+    ("#a", "comment"),
+    ("-n", "option"),
+  )
+  var player = Player.at_first_gap(cats, each((80, 24), (80, 6), (40, 6)))
+  expect not player.press(rewrite(value)).contains(reason)
+  screen = player.press("\r")
+  expect screen.contains(reason) and screen.contains("Write: {value.trim()}")
+  expect player.press(left).contains(reason) and not player.press(rewrite("c")).contains(reason)
+  expect player.prints("\r\r", "cat c | wc -l")
+}
+
+test "Esc drops a refused value and its reason" {
+  var player = Player.at_first_gap(cats)
+  list = player.press("")
+  _ = player.press("\t x\r")
+  expect player.press(escape) == list and player.prints("\r\r", cats[1], is_new: false)
+}
+
+test "a value is printed as it was written, without the spaces around it" {
+  value = each("'my notes.txt'", `my\ notes.txt`, "'a;b'", `"$HOME"/*.txt`, "c.txt", `c\ `, "' c '")
+  space = each("", " ")
+  var player = Player.at_first_gap(cats)
+  expect player.prints(rewrite("{space}{value}{space}\r\r"), "cat {value} | wc -l")
+}
+
+test "a variable can't become a program, nor a file a descriptor" {
+  var player = Player.at_first_gap(["LANG=C sort a>out", "LANG=de sort b>out"])
+  expect player.press(rewrite("rm\r")).contains("run as a program")
+  expect player.press(rewrite("TZ=UTC\r")).contains("gap 2 of 2")
+  expect player.press(rewrite("2\r")).contains("merge")
+  expect player.prints(rewrite("c2\r\r"), "TZ=UTC sort c2>out")
+}
+
+test "a comment can be rewritten, and one that's left alone keeps its last space" {
+  var player = Player.at_first_gap(["ls # one", "ls # two "])
+  if each(true, false) {
+    expect player.prints("\t\r\r", "ls # two ", is_new: false)
+  } else {
+    expect player.prints("\tor three \r\r", "ls # two or three")
+  }
+}
+
+test "the list is as it was after Esc, whatever was pressed in the line" {
+  var player = Player.of(List.filled_by(60, at => "ping web{at}"))
+  list = player.press("\rweb{down.repeat(40)}{up.repeat(3)}")
+  _ = player.press("\tx{up.repeat(30)}\x1b[5~\x1b[6~\x1b[6~\x1b[1;5H\x0e\x10\t{down}")
+  expect player.press("").contains("Write: web22x ") and player.press(escape) == list
+  expect player.press("7").contains("Filter: web7")
+}
+
+test "each gap keeps its own line, and the cursor comes back at its end" {
+  var player = Player.at_first_gap(["cp a x", "cp b y"])
+  _ = player.press("\tc{left}\r\tz\r")
+  for _ in 0..3 { _ = player.press(escape) }
+  expect player.press("d").contains("Write: bcd ") and player.previewed() == ["cp bcd ‹2›"]
+  _ = player.press(rewrite(""))
+  expect player.previewed() == ["cp ‹1› ‹2›"]
+}
+
+test "Tab opens nothing on the other screens" {
+  var player = Player.new(pings)
+  for keys in ["", "\r\r"] { expect player.press(keys) == player.press("\t") }
 }

@@ -65,6 +65,14 @@ pub fn unquoted(name: [u8]) -> List<u8> {
   name.replace("\\\n", "").filter(byte => byte is not '\'' | '"' | '\\')
 }
 
+// Leaves out the unquoted space at each end, even after a comment.
+pub fn trim(line: [u8]) -> [u8] {
+  parts = split(line)
+  last = parts.words.last() else return line[..0]
+  inner = line[parts.words[0].space.size..line.size - parts.trailing_space.size]
+  if last.kind == :comment { inner.trim_end() } else { inner }
+}
+
 pub fn is_blank(line: [u8]) -> Bool { skip_space(line, 0) == line.size }
 
 // A backslash before a line break continues the line, so it counts as space.
