@@ -160,11 +160,11 @@ pub fn App.set_filter(edit self, typed: Str) {
   if @review is not none or @line() is not none { return }
 
   // It's spelled as the rows are, so that a hidden character can be both seen and found.
-  filter = display.text(typed.replace("\t", " "))
+  filter = typed.replace("\t", " ")
   if edit @steps.last() is some(step) {
-    step.menu.set_filter(filter)
+    step.set_filter(filter)
   } else {
-    @patterns.set_filter(filter)
+    @patterns.set_filter(display.text(filter))
   }
 }
 

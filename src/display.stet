@@ -43,6 +43,22 @@ pub fn Line.add(edit self, raw: [u8]) {
   }
 }
 
+// Returns what `raw` has become, now that the text that showed it has been edited into `shown`. The
+// characters that are still whole at each end keep their bytes, and the rest is taken literally.
+pub fn after_edit(raw: Str, shown: Str) -> Text {
+  characters = raw.chars.map(char => "{char}")
+  var middle = shown, from = 0, to = characters.size
+  while from < to and middle.strip_prefix(text(characters[from])) is some(rest) {
+    (middle, from) = (rest, from + 1)
+  }
+
+  while from < to and middle.strip_suffix(text(characters[to - 1])) is some(rest) {
+    (middle, to) = (rest, to - 1)
+  }
+
+  characters[..from].join("") + middle + characters[to..].join("")
+}
+
 // Whether a terminal would act on the character, or draw it as nothing or as an ordinary space.
 pub fn needs_spelling(char: Char) -> Bool {
   char.is_unsafe_to_print()
@@ -73,6 +89,15 @@ expect text("echo 'é\n日本'") == "echo 'é↵日本'"
 expect text(concat(["\x1b[2J\t", [u8(0xe9)]])) == `\x1b[2J\x09\xe9`
 
 expect Line.new("a日e\u{301}\u{202e}\t\\x09").boundaries() == [0, 1, 4, 7, 19, 23, 24, 25, 26, 27]
+
+expect after_edit("a\u{a0}b\u{a0}", `a\xc2\xa0\x09\xc2\xa0`) == "a\u{a0}\\x09\u{a0}"
+expect after_edit("a\u{a0}b", `a\xc2\xab`) == `a\xc2\xab`
+
+test "an edit is shown as it was made" (raw: Text, typed: Text, at: u8) {
+  before = text(raw).first_bytes(at)
+  shown = "{before}{typed}{text(raw)[before.size..]}"
+  expect text(after_edit(raw, shown)) == text(shown)
+}
 
 test "nothing unsafe reaches the screen" (raw: List<u8>) {
   expect not text(raw).chars.any(char => char.is_unsafe_to_print())

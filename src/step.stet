@@ -4,8 +4,14 @@ import ./menu { Menu }
 import ./ranking { Choice }
 import ./words
 
-// `line` is what she has written, while the line is open. The menu stays as it was under it.
-pub data Step { choices: List<Choice>, menu: Menu, line: List<u8>? = none }
+pub data Step {
+  choices: List<Choice>,
+  menu: Menu,
+  // The filter as it was typed. The menu's has the hidden characters spelled out.
+  typed_filter: Text = "",
+  // What she has written, while the line is open. The menu stays as it was under it.
+  line: List<u8>? = none,
+}
 
 pub fn Step.new(take choices: List<Choice>) -> Step {
   labels = choices.map(choice => display.text(choice.value))
@@ -24,4 +30,9 @@ pub fn Step.pick(self) -> List<u8>? {
   if value.is_empty() { none } else { copy value }
 }
 
-pub fn Step.open_line(edit self) { @line = @selected() else copy @menu.filter.bytes }
+pub fn Step.set_filter(edit self, edited: Str) {
+  @typed_filter = display.after_edit(@typed_filter, edited)
+  @menu.set_filter(display.text(edited))
+}
+
+pub fn Step.open_line(edit self) { @line = @selected() else copy @typed_filter.bytes }

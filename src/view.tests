@@ -660,3 +660,10 @@ test "Tab opens nothing on the other screens" {
   var player = Player.new(pings)
   for keys in ["", "\r\r"] { expect player.press(keys) == player.press("\t") }
 }
+
+test "a hidden character keeps its bytes from the filter to the line, and its spelling stays literal" {
+  typed = each("\u{200c}", `\xe2\x80\x8c`)
+  var player = Player.at_first_gap(pings)
+  expect player.press("b{typed}c\x01a\t").contains(`Write: ab\xe2\x80\x8cc `)
+  expect player.prints("\r\r", "ping -c 3 ab{typed}c")
+}
