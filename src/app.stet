@@ -221,7 +221,7 @@ pub fn App.accept(edit self) {
 
     @review = Review { finished: @catalog.finish(chosen, picks) }
   } else {
-    @steps.push(Step.new(@catalog.choices(chosen, picks)))
+    @steps.push(Step.new(@catalog.choices(chosen, @steps.filter_map(step => step.counts_as()))))
   }
 }
 

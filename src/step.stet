@@ -30,6 +30,15 @@ pub fn Step.pick(self) -> List<u8>? {
   if value.is_empty() { none } else { copy value }
 }
 
+// Returns the value that the pick counts as in the order of later gaps. A new one that began from
+// no row counts as itself, which went with nothing.
+pub fn Step.counts_as(self) -> List<u8>? {
+  value = try @pick()
+  if @has_had(value) { value } else { @selected() else value }
+}
+
+fn Step.has_had(self, value: [u8]) -> Bool { @choices.any(choice => choice.value == value) }
+
 pub fn Step.set_filter(edit self, edited: Str) {
   @typed_filter = display.after_edit(@typed_filter, edited)
   @menu.set_filter(display.text(edited))

@@ -667,3 +667,27 @@ test "a hidden character keeps its bytes from the filter to the line, and its sp
   expect player.press("b{typed}c\x01a\t").contains(`Write: ab\xe2\x80\x8cc `)
   expect player.prints("\r\r", "ping -c 3 ab{typed}c")
 }
+
+// Returns a later gap's rows, each with its uses and what it says under "With picks".
+fn Player.rows_after(edit self, keys: Str) -> List<Text> {
+  lines = @press(keys).lines().map(line => copy line)
+  heading = lines.find_where(line => line.contains("Uses With picks")) else return []
+  rows = lines[heading + 1..].filter_map(line => line.strip_prefix("│")?.strip_suffix("│")?.trim())
+  rows.filter(row => not row.is_empty()).map(row => copy row)
+}
+
+const copies: List<Str> = ["cp a x", "cp b y", "cp c z"]
+
+test "a new value counts as the row that it began from, and a past one as its own" {
+  var player = Player.at_first_gap(copies)
+  expect player.rows_after("{down}{rewrite("new")}\r") == ["1 all y", "1 none z", "1 none x"]
+  _ = player.press(escape)
+  expect player.rows_after("{rewrite(" a ")}\r") == ["1 all x", "1 none z", "1 none y"]
+}
+
+test "one that began from the filter went with nothing, unless it became a past one" {
+  var player = Player.at_first_gap(copies)
+  expect player.rows_after("an\t\r") == ["1 none z", "1 none y", "1 none x"]
+  _ = player.press(escape)
+  expect player.rows_after("{backspace}\r") == ["1 all x", "1 none z", "1 none y"]
+}
