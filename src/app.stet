@@ -7,6 +7,7 @@ import ./catalog { Catalog, Finished }
 import ./command { Command }
 import ./display
 import ./menu { Menu }
+import ./offers
 import ./outline
 import ./pattern { Pattern }
 import ./ranking
@@ -221,7 +222,9 @@ pub fn App.accept(edit self) {
 
     @review = Review { finished: @catalog.finish(chosen, picks) }
   } else {
-    @steps.push(Step.new(@catalog.choices(chosen, @steps.filter_map(step => step.counts_as()))))
+    choices = @catalog.choices(chosen, @steps.filter_map(step => step.counts_as()))
+    rows = offers.of(chosen, picks.size, choices, @steps.filter_map(step => step.rename()))
+    @steps.push(Step.new(choices, rows))
   }
 }
 

@@ -1,11 +1,14 @@
 // One gap's list, and what she has done there.
 import ./display
 import ./menu { Menu }
+import ./offers { Offer }
 import ./ranking { Choice }
+import ./rename { Rename }
 import ./words
 
 pub data Step {
   choices: List<Choice>,
+  offers: List<Offer>,  // the menu's items
   menu: Menu,
   // The filter as it was typed. The menu's has the hidden characters spelled out.
   typed_filter: Text = "",
@@ -13,13 +16,13 @@ pub data Step {
   line: List<u8>? = none,
 }
 
-pub fn Step.new(take choices: List<Choice>) -> Step {
-  labels = choices.map(choice => display.text(choice.value))
-  Step { choices, menu: Menu.new(labels, labels.map(label => [label])) }
+pub fn Step.new(take choices: List<Choice>, take offers: List<Offer>) -> Step {
+  labels = offers.map(offer => display.text(offer.value(choices)))
+  Step { choices, offers, menu: Menu.new(labels, labels.map(label => [label])) }
 }
 
 // Returns the selected row's value, or none if nothing passes the filter.
-pub fn Step.selected(self) -> read List<u8>? { @choices[try @menu.current()?.item].value }
+pub fn Step.selected(self) -> List<u8>? { copy @offers[try @menu.current()?.item].value(@choices) }
 
 // Returns what Enter would take, or none if the line is blank or nothing is selected.
 pub fn Step.pick(self) -> List<u8>? {
@@ -30,11 +33,23 @@ pub fn Step.pick(self) -> List<u8>? {
   if value.is_empty() { none } else { copy value }
 }
 
-// Returns the value that the pick counts as in the order of later gaps. A new one that began from
-// no row counts as itself, which went with nothing.
+// Returns the value that the pick counts as in the order of later gaps. A new one goes by the row
+// that it began from. If there was none it counts as itself, which went with nothing.
 pub fn Step.counts_as(self) -> List<u8>? {
   value = try @pick()
-  if @has_had(value) { value } else { @selected() else value }
+  if @has_had(value) { return value }
+  offer = @offers[@menu.current()?.item else return value]
+  if offer.carried is some(carried) and @has_had(carried) {
+    carried
+  } else {
+    @choices[offer.choice].value
+  }
+}
+
+// Returns the rename that she made by editing a row into a new value.
+pub fn Step.rename(self) -> Rename? {
+  value = try @pick()
+  if @has_had(value) { none } else { rename.between(try @selected(), value) }
 }
 
 fn Step.has_had(self, value: [u8]) -> Bool { @choices.any(choice => choice.value == value) }

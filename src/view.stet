@@ -134,13 +134,17 @@ fn gap_screen(
 
   open_field: read Field? = if step.line is none { none } else { field }
   menu_panel(title, step.menu, open_field, columns, edit requests, (item, column) => {
-    choice = step.choices[item]
+    offer = step.offers[item]
+    choice = step.choices[offer.choice]
+    is_carried = offer.carried is not none
     style = if choice.shared_picks == earlier_picks { Style {} } else { muted }
     match column {
+      0 if is_carried => ui.label("")
       0 => ui.label(choice.usage.count.with_commas(), style: style, align: :right)
+      1 if is_carried => ui.label("carried", style: style)
       1 if earlier_picks > 0 => ui.label(company(choice.shared_picks, earlier_picks), style: style)
       else => {
-        line = Line.new(choice.value)
+        line = Line.new(offer.value(step.choices))
         whole = StyledRange { start: 0, end: line.text.size, style }
         item_label(line, [whole], step.menu.partings.of(item))
       }

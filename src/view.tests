@@ -691,3 +691,93 @@ test "one that began from the filter went with nothing, unless it became a past 
   _ = player.press(escape)
   expect player.rows_after("{backspace}\r") == ["1 all x", "1 none z", "1 none y"]
 }
+
+test "a new release and a new host are each carried to their later gap" {
+  install = "scp FILE HOST:/tmp/ && ssh HOST sudo install /tmp/FILE /opt/app/"
+  lines = [("app-1.1.tar.gz", "web01"), ("nginx.conf", "db02"), ("nginx.conf", "db02")].map(
+    ((file, host)) => install.replace("FILE", file).replace("HOST", host)
+  )
+  var player = Player.of(lines)
+  expect player.rows_after("\r{down}{rewrite("app-1.2.tar.gz")}\r")
+    == ["1 all web01:/tmp/", "2 none db02:/tmp/"]
+  expect player.rows_after(rewrite("web13:/tmp/\r"))
+    == ["carried web13", "1 all web01", "2 none db02"]
+  expect player.rows_after("\r")
+    == ["carried /tmp/app-1.2.tar.gz", "1 all /tmp/app-1.1.tar.gz", "2 none /tmp/nginx.conf"]
+  expect player.press("\r").contains("NEW")
+  expect player.prints(
+    "\r",
+    "scp app-1.2.tar.gz web13:/tmp/ && ssh web13 sudo install /tmp/app-1.2.tar.gz /opt/app/",
+  )
+}
+
+const logs: List<Str> = ["ssh web1 uptime > web1/web1.log", "ssh web10 uptime > web10/web10.log"]
+
+test "a rename goes when its pick is changed" {
+  var player = Player.at_first_gap(logs)
+  expect player.rows_after("{down}{rewrite("db3")}\r")
+    == ["carried db3/db3.log", "1 all web1/web1.log", "1 none web10/web10.log"]
+  _ = player.press(escape)
+  expect player.rows_after(rewrite("web10\r")) == ["1 all web10/web10.log", "1 none web1/web1.log"]
+  expect player.press("\r").contains("Used 1 time before")
+}
+
+test "a value that began from the filter carries nothing" {
+  var player = Player.at_first_gap(logs)
+  expect player.rows_after("db3\t\r") == ["1 none web10/web10.log", "1 none web1/web1.log"]
+}
+
+test "only one name of three characters or more is carried" {
+  cases: List<(Str, Str, Str, Size)> = [
+    (down, "db/one.txt", "carried bak/db/one.txt", 3),
+    (down, "lib/six.txt", "1 all bak/src/one.txt", 2),
+    ("", "lib/two.txt", "1 all bak/db/two.txt", 2),
+  ]
+
+  for (keys, value, top, count) in cases {
+    var player =
+      Player.at_first_gap(["cp src/one.txt bak/src/one.txt", "cp db/two.txt bak/db/two.txt"])
+    rows = player.rows_after("{keys}{rewrite(value)}\r")
+    expect rows[0] == top and rows.size == count
+  }
+}
+
+test "a value is listed once, at its highest place" {
+  var player =
+    Player.at_first_gap(["scp f web01:/tmp/ && ssh web01 ls", "scp f db02:/tmp/ && ssh web13 ls"])
+  expect player.rows_after("{down}{rewrite("web13:/tmp/")}\r") == ["carried web13", "1 all web01"]
+  _ = player.press(escape)
+  expect player.rows_after(rewrite("web01.new:/tmp/\r"))
+    == ["carried web01.new", "1 all web01", "1 none web13"]
+
+  player = Player.at_first_gap(["cp one/ two", "cp six/ one"])
+  expect player.rows_after("{down}{rewrite("two/")}\r") == ["1 all two", "1 none one"]
+}
+
+test "a carried value that would be refused isn't listed" {
+  var player = Player.at_first_gap(["cp ./two x/one>out", "cp ./one one>out"])
+  name = each("-n", "22")
+  expect player.rows_after(rewrite("./{name}\r"))
+    == ["1 all one", "carried x/{name}", "1 none x/one"]
+}
+
+const hosts: List<Str> = ["x db02: web13 db02.log", "x web01: web01 web01.log"]
+
+test "a carried row can be filtered and picked, and counts as the row that it was made from" {
+  var player = Player.at_first_gap(hosts)
+  expect player.rows_after("{rewrite("new:")}\rNEW") == ["carried new"]
+  expect player.rows_after("\r") == ["carried new.log", "1 all web01.log", "1 none db02.log"]
+  expect player.prints("\r\r", "x new: new new.log")
+}
+
+test "one that the gap has had before counts as itself, even if it's then edited" {
+  var player = Player.at_first_gap(hosts)
+  expect player.rows_after("{rewrite("web13:")}\r{each("", "\tx")}\r")
+    == ["carried web13.log", "1 1 of 2 web01.log", "1 1 of 2 db02.log"]
+}
+
+test "editing a carried row renames the name that it showed" {
+  var player = Player.at_first_gap(["x db02 db02 new.log", "x web01 web01 web01.log"])
+  expect player.rows_after("{rewrite("new")}\r\ter\r")
+    == ["carried new.log", "1 all web01.log", "carried newer.log"]
+}
