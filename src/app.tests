@@ -1,4 +1,5 @@
 import ./samples { Sample }
+import ./words
 
 // Makes the moves by which the user would rebuild one of a pattern's commands.
 fn rebuild(take app: App, pattern_row: Size, member: Size) -> Outcome? {
@@ -47,4 +48,93 @@ test "the picks can't change under a review, nor the review once it's accepted" 
   app.next_spelling()
   app.go_back()
   expect app == accepted and app.outcome == :accepted(Answer { text: "ssh b".bytes, is_new: false })
+}
+
+// Every kind of gap, some of them between operators, and all with names that can be carried.
+const templates: List<Text> = [
+  "A=@ cp @>@ -@ @",
+  "sudo @=1 ls @/@ @|wc '@ @' # @",
+  "cp @ @.@ @<@&&ls @",
+  "ls @; @=1 x @\\\n>@",
+]
+
+const past_names: List<Text> = ["one", "two", "one_two", "six"]
+
+const new_names: List<Text> = [
+  "new", "two", "22", "-n", "a.b", "x", "a b", "'a b'", "a;b", "a\\", "#a", "",
+]
+
+data Move { row: u8, name: u8, action: Action }
+type Action = pick | rename | replace | from_filter | go_back
+
+fn App.make(edit self, move: Move) {
+  step = copy @steps[@steps.size - 1]
+  name = new_names[move.name % new_names.size]
+  @set_filter("")
+  @select(move.row % step.offers.size)
+  match move.action {
+    :pick => {}
+    :rename => {
+      @open_line()
+      if @line() is some(line) {
+        @write(line.replace(past_names[move.row % past_names.size], name))
+      }
+    }
+    :replace => {
+      @open_line()
+      @write(name.bytes)
+    }
+    :from_filter => {
+      @set_filter(name)
+      @open_line()
+    }
+    :go_back => return @go_back()
+  }
+
+  @accept()
+}
+
+fn App.check_rows(self, chosen: Pattern, history: [List<u8>]) {
+  gap = @steps.size - 1
+  step = @steps[gap]
+  fitting =
+    history.map(line => Command.new(line, command.Usage {})).filter(used => chosen.fits(used))
+  past = Set.of(fitting.map(used => chosen.values_of(used)[gap]))
+  values = step.offers.map(offer => copy offer.value(step.choices))
+  expect Set.of(values).size == values.size and Set.of(values).has_all(past)
+  for row, offer in step.offers { expect offer.carried is not none or past.has(values[row]) }
+  if @steps[..gap].all(earlier => earlier.line is none) {
+    expect values == @catalog.choices(chosen, @picks()[..gap]).map(choice => choice.value)
+  }
+}
+
+test "whatever is written or carried, the past values are offered and the command keeps its shape" (
+  template: u8,
+  lines: [[u8; 7]; 4],
+  moves: List<Move>,
+) {
+  history = lines[..].map(names => {
+    var line = ""
+    for at, part in templates[template % templates.size].split('@').list() {
+      if at > 0 { line.add(past_names[names[at - 1] % past_names.size]) }
+      line.add(part)
+    }
+
+    line.into_bytes()
+  })
+
+  var app = App.new(Catalog.new(history))
+  chosen = copy app.catalog.patterns[0]
+  if chosen.gaps.is_empty() { return }
+  for move in moves.first_items(60) {
+    if app.steps.is_empty() { app.accept() }
+    app.check_rows(chosen, history)
+    app.make(move)
+    review = app.review else continue
+    text = review.answer().text
+    expect words.split(text).words.map(word => word.text) == chosen.fill(app.picks())
+    expect Command.new(text, command.Usage {}).shape == chosen.model().shape
+    expect review.answer().is_new == not history.has(text)
+    app.go_back()
+  }
 }
