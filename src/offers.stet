@@ -19,18 +19,15 @@ pub fn of(chosen: Pattern, gap: Size, choices: [Choice], renames: [Rename]) -> L
   }
 
   var offers = List<Offer>(), listed = Set<List<u8>>()
+  listed.reserve(choices.size)
   for choice, past in choices {
     if rename.apply(renames, past.value) is some(carried)
-        and not listed.has(carried)
-        and refusal.of(chosen, gap, carried) is none {
-      listed.add(carried)
+        and refusal.of(chosen, gap, carried) is none
+        and listed.add(carried) {
       offers.push(Offer { choice, carried })
     }
 
-    if not listed.has(past.value) {
-      listed.add(past.value)
-      offers.push(Offer { choice })
-    }
+    if listed.add(past.value) { offers.push(Offer { choice }) }
   }
 
   offers

@@ -35,6 +35,9 @@ const digits = ascii_set("0123456789")
 pub const name_bytes = ascii_set_where(c => c is 'a'..='z' | 'A'..='Z' | '0'..='9' | '_')
 const word_breaks = ascii_set(" \t\n|&;()<>")
 
+// Wherever they stand, these bytes open, close and end nothing.
+const ordinary = ascii_set_where(c => c is 'a'..='z' | 'A'..='Z' | '+'..=':' | '=' | '@' | '_')
+
 pub fn split(line: [u8]) -> Line {
   // No byte is lost, added or moved.
   claim joined(result.words) + result.trailing_space == line
@@ -145,7 +148,7 @@ fn plain_size(rest: [u8]) -> Size? {
     } else if inside is none and word_breaks.has(rest[at]) {
       break
     } else {
-      at += 1
+      at = rest.skip(at + 1, ordinary)
     }
 
     end = at

@@ -31,3 +31,26 @@ picker = Picker("history")
 picker.press(b"", until=b"100,000")
 picker.press(b"\r", until=b"-099998.dump")
 assert picker.finish(b"\x1b[B\r\r") == (0, f"restore {folder}/shop-099998.dump\n".encode(), b"")
+
+# A rename gives each of 100,000 values a carried row, and one of those is then edited.
+with open("history", "w") as file:
+    file.write("scp db02:/tmp/ /srv/db02/old.tgz\n")
+    file.writelines(f"scp web01:/tmp/ /srv/web01/{i:06}.tgz\n" for i in range(100_000))
+
+picker = Picker("history")
+picker.press(b"", until=b"100,001")
+picker.press(b"\r\t\x15web13:/tmp/\r", until=b"200,001")
+assert picker.finish(b"064321\t.new\r\r") == (
+    0,
+    b"scp web13:/tmp/ /srv/web13/064321.tgz.new\n",
+    b"histpick: NEW: you have never used this combination\n",
+)
+
+# A value of 200 KB can be edited, and a name is carried to each of its places in another.
+with open("history", "wb") as file:
+    file.write(b"cp a b\ncp " + b"\xe9/" * 100_000 + b"old " + b"old/" * 50_000)
+
+picker = Picker("history")
+picker.press(b"", until=b"Filter")
+picker.press(b"\r\t\x7f\x7f\x7fnew\r", until=b"carried")
+assert picker.finish(b"\r\r")[:2] == (0, b"cp " + b"\xe9/" * 100_000 + b"new " + b"new/" * 50_000 + b"\n")
