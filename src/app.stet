@@ -4,14 +4,15 @@
 // filter and selection while she's further on, so the selections are her picks, and going back
 // finds them as she left them. So does a line that she has written in.
 import ./catalog { Catalog, Finished }
-import ./command { Command }
+import ./command { Command, Usage }
 import ./display
-import ./menu { Menu }
-import ./offers
+import ./menu { Menu, Row }
+import ./offers { Offer }
 import ./outline
 import ./pattern { Pattern }
 import ./ranking
 import ./refusal { Refusal }
+import ./rename { Rename }
 import ./step { Step }
 
 // `spelling` says which spacing of a used command is shown.
@@ -32,13 +33,16 @@ pub type App {
 }
   claim every method { @catalog == old @catalog }
 
-  // Each step offers the choices for its gap, given what's selected in the steps before it.
+  // Each step offers the choices for its gap, given what the picks before it count as, and the rows
+  // that their renames carry. So nothing is left of a pick that she has changed.
   claim every gap, step in @steps {
     opened(@catalog, @patterns) is some(chosen)
       and gap < chosen.gaps.size
       and (every earlier in @steps[..gap] { earlier.pick() is not none })
-      and @catalog.choices(chosen, picks_of(@steps[..gap])) returns _
-      and step.choices == @catalog.choices(chosen, picks_of(@steps[..gap]))
+      and @catalog.choices(chosen, counted(@steps[..gap])) returns _
+      and step.choices == @catalog.choices(chosen, counted(@steps[..gap]))
+      and offers.of(chosen, gap, step.choices, renames_of(@steps[..gap])) returns _
+      and step.offers == offers.of(chosen, gap, step.choices, renames_of(@steps[..gap]))
   }
 
   // What's under review is what the selected pattern and the selected values give.
@@ -48,6 +52,9 @@ pub type App {
       and (every step in @steps { step.pick() is not none })
       and @catalog.finish(chosen, picks_of(@steps)) returns _
       and review.finished == @catalog.finish(chosen, picks_of(@steps))
+      and if any step in @steps { step.line is not none } {
+        chosen.takes(picks_of(@steps)) returns _ and chosen.takes(picks_of(@steps))
+      }
   }
 
   // What's accepted is what's under review.
@@ -77,11 +84,42 @@ pub proof fn accepts_only_what_was_picked(app: App, answer: Answer, chosen: Patt
   }
 }
 
-// A gap is only ever filled with a value that she has used there, in a command that fits the
-// pattern.
-pub proof fn pick_was_used(app: App, chosen: Pattern, gap: Size) {
+// If she wrote anything, a new command splits into the pattern's words and her picks, and each word
+// has the role that it has in the pattern.
+pub proof fn writing_keeps_the_pattern(app: App, answer: Answer, chosen: Pattern) {
+  require app.outcome == :accepted(answer), opened(app.catalog, app.patterns) == chosen
+  require any step in app.steps { step.line is not none }
+
+  claim if answer.is_new {
+    Command.new(answer.text, Usage {}).has_words(chosen.fill(picks_of(app.steps)))
+      and Command.new(answer.text, Usage {}).shape == chosen.commands[0].shape
+  }
+}
+
+// Until she writes something, a gap's rows are just the choices that follow from her picks.
+pub proof fn nothing_is_carried_unless_written(app: App, chosen: Pattern, gap: Size) {
   require opened(app.catalog, app.patterns) == chosen, gap < app.steps.size
-  require app.steps[gap].pick() is not none
+  require every earlier in app.steps[..gap] { earlier.line is none }
+
+  spec step = app.steps[gap]
+
+  claim step.choices == app.catalog.choices(chosen, picks_of(app.steps[..gap]))
+  claim step.offers.size == step.choices.size
+    and every row, offer in step.offers { offer == Offer { choice: row } }
+
+  if gap > 0 {
+    prove every at in 0..gap {
+      app.steps[at].counts_as() == app.steps[at].pick() and app.steps[at].rename() is none
+    }
+  }
+}
+
+// Unless she writes it or its row is marked as carried, a gap is filled with a value that she has
+// used there, in a command that fits the pattern.
+pub proof fn pick_was_used(app: App, chosen: Pattern, gap: Size, row: Row) {
+  require opened(app.catalog, app.patterns) == chosen, gap < app.steps.size
+  require app.steps[gap].line is none, app.steps[gap].menu.current() == row
+  require app.steps[gap].offers[row.item].carried is none
 
   claim any holder in app.catalog.patterns {
     any member in holder.commands {
@@ -105,9 +143,12 @@ pub proof fn offers_what_was_used(
   require values.size == chosen.gaps.size, typed.has_words(chosen.fill(values))
   require typed.shape == chosen.commands[0].shape
 
-  claim any choice in app.steps[gap].choices {
+  spec step = app.steps[gap]
+
+  claim any offer in step.offers { offer.value(step.choices) == values[gap] }
+  claim any choice in step.choices {
     choice.value == values[gap]
-      and choice.shared_picks >= ranking.picks_in(typed, chosen.gaps, picks_of(app.steps[..gap]))
+      and choice.shared_picks >= ranking.picks_in(typed, chosen.gaps, counted(app.steps[..gap]))
   }
 
   prove chosen.fits(typed)
@@ -118,6 +159,10 @@ spec fn opened(catalog: Catalog, patterns: Menu) -> Pattern? {
 }
 
 spec fn picks_of(steps: [Step]) -> [List<u8>] { steps.map(step => step.pick() else []) }
+
+spec fn counted(steps: [Step]) -> [List<u8>] { steps.map(step => step.counts_as() else []) }
+
+spec fn renames_of(steps: [Step]) -> [Rename] { steps.filter_map(step => step.rename()) }
 
 pub fn App.new(take catalog: Catalog) -> App {
   // A pattern is found by any of its commands, so the filter can name a value in a gap.
@@ -197,11 +242,17 @@ pub fn App.accept(edit self) {
   claim @outcome
     == if old @review is some(review) { :accepted(review.answer()) } else { old @outcome }
 
-  // Enter changes no selection, and always goes on if there is one.
+  // Enter changes no selection, and always goes on if there is one, unless a line is refused.
   claim @patterns == old @patterns and (old @steps).is_prefix_of(@steps)
   claim if opened(@catalog, @patterns) is not none
+      and (old self).line_refusal() is none
       and every step in old @steps { step.pick() is not none } {
     @review is not none or @steps.size == (old @steps).size + 1
+  }
+
+  // A refused line stays open, with the reason.
+  claim if old @review is none and (old self).line_refusal() is some(reason) {
+    @refused == reason and @steps == old @steps and @review is none
   }
 
   if @review is some(review) {
@@ -222,7 +273,9 @@ pub fn App.accept(edit self) {
 
     @review = Review { finished: @catalog.finish(chosen, picks) }
   } else {
-    choices = @catalog.choices(chosen, @steps.filter_map(step => step.counts_as()))
+    counted_picks = @steps.filter_map(step => step.counts_as())
+    prove counted_picks == counted(@steps)
+    choices = @catalog.choices(chosen, counted_picks)
     rows = offers.of(chosen, picks.size, choices, @steps.filter_map(step => step.rename()))
     @steps.push(Step.new(choices, rows))
   }

@@ -17,6 +17,8 @@ pub data Step {
 }
 
 pub fn Step.new(take choices: List<Choice>, take offers: List<Offer>) -> Step {
+  claim result.choices == choices and result.offers == offers and result.line is none
+
   labels = offers.map(offer => display.text(offer.value(choices)))
   Step { choices, offers, menu: Menu.new(labels, labels.map(label => [label])) }
 }
@@ -36,6 +38,9 @@ pub fn Step.pick(self) -> List<u8>? {
 // Returns the value that the pick counts as in the order of later gaps. A new one goes by the row
 // that it began from. If there was none it counts as itself, which went with nothing.
 pub fn Step.counts_as(self) -> List<u8>? {
+  claim (result is none) == (@pick() is none)
+  claim if any past in @choices { @pick() == past.value } { result == @pick() }
+
   value = try @pick()
   if @has_had(value) { return value }
   offer = @offers[@menu.current()?.item else return value]
@@ -48,6 +53,8 @@ pub fn Step.counts_as(self) -> List<u8>? {
 
 // Returns the rename that she made by editing a row into a new value.
 pub fn Step.rename(self) -> Rename? {
+  claim if any past in @choices { @pick() == past.value } { result is none }
+
   value = try @pick()
   if @has_had(value) { none } else { rename.between(try @selected(), value) }
 }
