@@ -107,11 +107,10 @@ pub proof fn nothing_is_carried_unless_written(app: App, chosen: Pattern, gap: S
   claim step.offers.size == step.choices.size
     and every row, offer in step.offers { offer == Offer { choice: row } }
 
-  if gap > 0 {
-    prove every at in 0..gap {
-      app.steps[at].counts_as() == app.steps[at].pick() and app.steps[at].rename() is none
-    }
-  }
+  // Nothing is renamed without a line, so no earlier gap has a carried row either.
+  prove every at in 0..gap { app.steps[at].rename() is none }
+  prove every at in 0..=gap { renames_of(app.steps[..at]).is_empty() }
+  prove every at in 0..gap { app.steps[at].counts_as() == app.steps[at].pick() }
 }
 
 // Unless she writes it or its row is marked as carried, a gap is filled with a value that she has
@@ -152,6 +151,7 @@ pub proof fn offers_what_was_used(
   }
 
   prove chosen.fits(typed)
+  prove any choice in step.choices { choice.value == values[gap] }
 }
 
 spec fn opened(catalog: Catalog, patterns: Menu) -> Pattern? {

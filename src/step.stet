@@ -40,6 +40,7 @@ pub fn Step.pick(self) -> List<u8>? {
 pub fn Step.counts_as(self) -> List<u8>? {
   claim (result is none) == (@pick() is none)
   claim if any past in @choices { @pick() == past.value } { result == @pick() }
+  claim if @line is none and every offer in @offers { offer.carried is none } { result == @pick() }
 
   value = try @pick()
   if @has_had(value) { return value }
@@ -54,9 +55,10 @@ pub fn Step.counts_as(self) -> List<u8>? {
 // Returns the rename that she made by editing a row into a new value.
 pub fn Step.rename(self) -> Rename? {
   claim if any past in @choices { @pick() == past.value } { result is none }
+  claim if @line is none { result is none }
 
   value = try @pick()
-  if @has_had(value) { none } else { rename.between(try @selected(), value) }
+  if @line is none or @has_had(value) { none } else { rename.between(try @selected(), value) }
 }
 
 fn Step.has_had(self, value: [u8]) -> Bool { @choices.any(choice => choice.value == value) }
