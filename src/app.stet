@@ -110,6 +110,8 @@ pub proof fn nothing_is_carried_unless_written(app: App, chosen: Pattern, gap: S
   // Nothing is renamed without a line, so no earlier gap has a carried row either.
   prove every at in 0..gap { app.steps[at].rename() is none }
   prove every at in 0..=gap { renames_of(app.steps[..at]).is_empty() }
+
+  // So each earlier pick is a past value, which counts as itself.
   prove every at in 0..gap { app.steps[at].counts_as() == app.steps[at].pick() }
 }
 
