@@ -1,18 +1,20 @@
 # Notes
 
 ## Open questions about the spec
-- Is it a rename if a value has one name twice, and I change both in the same way, as from `web01:/web01/` to `web13:/web13/`? It's taken to be one, since only one name changed.
+- If `--last N` is more than the history has, should the title say N or the number of commands? It says N, as in "Patterns in the last 1,000 commands" for a history of eight.
 
 ## Rules that must always hold
-1. I can rebuild every command in my history from its pattern, byte for byte, with its quotes and spacing.
+1. I can rebuild every command in my history from its pattern, byte for byte, with its quotes and spacing. `--last` only leaves out whole patterns.
 2. Commands that start with different programs never share a pattern. README.md says exactly which words count as programs.
-3. A combination that I've never used is labeled as new before it's printed, and one that I have used isn't.
-4. A gap offers every value that I've used there, and those that went with my earlier picks come first. Any other row is marked as carried.
+3. A combination that I've never used is labeled as new before it's printed, and one that I have used isn't, however long ago that was.
+4. A gap offers every value that I've used there, recent or not, and those that went with my earlier picks come first. Any other row is marked as carried.
 5. The command is only printed. Nothing is run, my history isn't changed, and if I back out nothing is printed.
 6. However a row is cut or spelled on the screen, the filter searches all of it, and the command is printed whole, with its own bytes.
 7. At 80 columns, a row always shows where it parts from the row that shares its longest start.
 8. Whatever I write or carry stays one word in its own gap. The printed command splits into the pattern's words and my picks, with the same programs and operators.
 9. If I write nothing, only past values are offered or printed.
+10. With `--last N`, the Uses of the listed patterns add up to N, or to the number of commands if that's smaller.
+11. Without `--last`, every command is recent, and nothing on the screen mentions it.
 
 ## Other rules
 - "A few" positions are three words, or four in a command of 8 or 9 words, or five in a longer one.
@@ -27,6 +29,10 @@
 - Where more than a few words vary among similar commands, the ones that vary most become the gaps. So if one host is in most of them, it may get a pattern of its own.
 - A command can fit two patterns. Both offer its values, but only one counts it in its uses, and is found by its words. `a | b` doesn't fit the pattern of `a|b`.
 - A command that was used once, or never varied, is listed as a pattern with no gaps.
+- `--last` doesn't change how commands are folded. A pattern keeps its gaps and its spacing, even if its recent commands are all the same. It's listed if it counts a recent command in its uses, and not if one only fits it.
+- With `--last`, a pattern's example is the one that would be most typical if the history had only the recent commands.
+- With `--last`, the review's "Used 3 times before" still counts the whole history, while its spacings are in order of their recent uses. Values or spacings that have none go by which was used last.
+- N is written in digits alone, so `+5` and `1,000` are refused. The title shows an N above 2^56 as that number.
 - Gaps are filled from left to right, with a past value, a carried one or one that I write. Only gaps can be edited, and nothing is saved.
 - A filter ignores case, and its words can come in any order, but one command has to have them all.
 - A new combination takes the spacing of the pattern's most typical command.
@@ -42,6 +48,7 @@
 - A paste into the line loses the line breaks at its end. Its other line breaks and its tabs are kept.
 - Tabs and continued lines around a value are dropped as spaces are, and so are the spaces after a comment. A row that I leave unchanged keeps all its bytes.
 - A gap that holds a comment takes only a comment, which can have spaces. A redirected file can start with `-`, since it's no option. `'-n'` in quotes isn't one either.
+- If a value has one name twice and I change both in the same way, as from `web01:/web01/` to `web13:/web13/`, that's one rename.
 - A name's letters and digits are those of any script, and a letter with its accents is one character. Only the old name needs three characters.
 - Whether an old name has a letter or digit beside it goes by the past value, before anything is put in. Where one rename overlaps itself, the place on the left wins.
 - Picking a carried row renames nothing more. Editing one can, and the old name is then the one that the row showed.
