@@ -4,7 +4,7 @@ import ./folding
 import ./pattern { Pattern }
 import ./ranking { Choice }
 
-// The most used patterns come first.
+// The patterns that have the most recent uses come first.
 pub type Catalog { pub readonly patterns: List<Pattern> }
 
 // One way in which a combination has been typed. Two of them differ only in their spacing.
@@ -13,7 +13,8 @@ pub data Spelling { text: List<u8>, usage: Usage }
 // A pattern with all its gaps filled.
 pub type Finished = new(List<u8>) | used(List<Spelling>)
 
-pub fn Catalog.new(entries: [List<u8>]) -> Catalog {
+// The `last` entries are the recent ones, or all of them if that's none.
+pub fn Catalog.new(entries: [List<u8>], last: Size? = none) -> Catalog {
   // The patterns hold every command of the history, and nothing else.
   claim every entry in entries {
     any holder in result.patterns {
@@ -25,7 +26,8 @@ pub fn Catalog.new(entries: [List<u8>]) -> Catalog {
     every member in holder.commands { entries.has(member.text) }
   }
 
-  Catalog { patterns: folding.fold(command.all_distinct(entries)) }
+  recent = entries.last_items(last else entries.size)
+  Catalog { patterns: folding.fold(command.all_distinct(entries, entries.size - recent.size)) }
 }
 
 // Returns the choices for the next gap. They come from the whole history, since two patterns can

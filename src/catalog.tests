@@ -75,3 +75,35 @@ test "a value never runs into its neighbor, however tightly a command was typed"
     }
   }
 }
+
+test "spacings are in order of their recent uses" {
+  history = samples.entries(["ls a", "ls a", "ls a", "ls  a", "ls  a", "ls a"])
+  (last, first) = each((3, "ls  a"), (4, "ls a"), (6, "ls a"))
+  catalog = Catalog.new(history, last)
+  expect catalog.finish(catalog.patterns[0], []) is :used(spellings) and spellings[0].text == first
+}
+
+// Each pattern's gaps and commands, which are in the order that decides its spacing.
+fn Catalog.folds(self) -> Set<(List<Size>, List<List<u8>>)> {
+  Set.of(@patterns.map(holder => (holder.gaps, holder.commands.map(member => member.text))))
+}
+
+test "the patterns are the same for any number of recent commands, and their uses add up to it" (
+  lines: List<Sample>,
+  drawn: u8,
+) {
+  history = samples.generated(lines)
+  last = 1 + drawn % (history.size + 3)
+  catalog = Catalog.new(history, last)
+  expect catalog.folds() == Catalog.new(history).folds()
+
+  // Each pattern's recent uses, and the position of its latest.
+  ranks = catalog.patterns.map(holder => {
+    texts = holder.commands.map(member => member.text)
+    uses = history.last_items(last).count(line => texts.has(line))
+    expect holder.usage().recent == uses
+    (uses, history.find_last_where(line => texts.has(line)) else panic("it was used"))
+  })
+
+  expect ranks.reversed().is_sorted() and ranks.sum(rank => rank.0) == min(last, history.size)
+}

@@ -2,15 +2,25 @@
 import ./roles { Role }
 import ./words { Word }
 
-// `last` is the position of the latest use in the history.
-pub data Usage { count: Size = 0, last: Size = 0 }
-
-pub fn Usage.plus(self, other: Usage) -> Usage {
-  Usage { count: @count + other.count, last: max(@last, other.last) }
+pub data Usage {
+  count: Size = 0,   // the uses in the whole history
+  recent: Size = 0,  // those of them that `--last` covers, or all of them without it
+  last: Size = 0,    // the position of the latest
 }
 
-// A sort key that puts the most used first, and then the most recent.
-pub fn Usage.order(self) -> (Int, Int) { (-@count, -@last) }
+pub fn Usage.plus(self, other: Usage) -> Usage {
+  Usage {
+    count: @count + other.count,
+    recent: @recent + other.recent,
+    last: max(@last, other.last),
+  }
+}
+
+// A sort key that puts first what has the most recent uses, and then what was used last.
+pub fn Usage.order(self) -> (Int, Int) { (-@recent, -@last) }
+
+// The same for the whole history, so that `--last` makes no difference to it.
+pub fn Usage.overall_order(self) -> (Int, Int) { (-@count, -@last) }
 
 // What two commands need in common at each position to share a pattern. Whether a word touches the
 // one before it is part of that, since a value could change its meaning there: `2 >x` isn't `2>x`.
@@ -55,8 +65,9 @@ pub fn Command.new(text: [u8], usage: Usage) -> Command {
   Command { text, words: line.words, trailing_space: line.trailing_space, shape, usage }
 }
 
-// Returns one Command for each different entry of the history.
-pub fn all_distinct(entries: [List<u8>]) -> List<Command> {
+// Returns one Command for each different entry of the history. The entries from `first_recent` on
+// are the recent ones.
+pub fn all_distinct(entries: [List<u8>], first_recent: Size = 0) -> List<Command> {
   claim every entry in entries {
     any command in result { command.text == entry }
   }
@@ -66,7 +77,8 @@ pub fn all_distinct(entries: [List<u8>]) -> List<Command> {
   var usages = Map<List<u8>, Usage>()
   for position, entry in entries {
     edit usage = usages.get_or_insert(entry, Usage {})
-    usage = usage.plus(Usage { count: 1, last: position })
+    recent = if position >= first_recent { 1 } else { 0 }
+    usage = usage.plus(Usage { count: 1, recent, last: position })
   }
 
   usages.map((text, usage) => Command.new(text, usage))

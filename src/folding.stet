@@ -27,7 +27,7 @@ pub spec fn hold_exactly(patterns: [Pattern], commands: [Command]) -> Bool {
     }
 }
 
-// Returns the patterns, with the most used first.
+// Returns the patterns, with those that have the most recent uses first.
 pub fn fold(commands: [Command]) -> List<Pattern> {
   claim hold_exactly(result, commands)
 
@@ -101,7 +101,7 @@ fn typical_first(commands: [Command]) -> List<Command> {
   positions = steadiest_first(tallies)
   commands.sorted_by(next => {
     own = cells(next)
-    (positions.map(position => tallies[own[position]].order()), next.usage.order())
+    (positions.map(position => tallies[own[position]].order()), next.usage.overall_order())
   })
 }
 
@@ -111,7 +111,7 @@ fn Tally.add(edit self, counted: Command) {
 }
 
 // No two words at one position tie, since no command was the latest use of both.
-fn Tally.order(self) -> (Int, (Int, Int)) { (-@commands, @usage.order()) }
+fn Tally.order(self) -> (Int, (Int, Int)) { (-@commands, @usage.overall_order()) }
 
 // Returns the positions at which the commands vary, by how many pairs of them agree there.
 fn steadiest_first(tallies: Map<Cell, Tally>) -> List<Size> {
