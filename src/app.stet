@@ -167,10 +167,13 @@ spec fn counted(steps: [Step]) -> [List<u8>] { steps.map(step => step.counts_as(
 spec fn renames_of(steps: [Step]) -> [Rename] { steps.filter_map(step => step.rename()) }
 
 pub fn App.new(take catalog: Catalog) -> App {
-  // A pattern is found by any of its commands, so the filter can name a value in a gap.
+  // A pattern is found by any of its recent commands, so the filter can name a value in a gap.
+  listed = catalog.patterns[..catalog.examples.size]
   patterns = Menu.new(
-    catalog.patterns.map(listed => outline.of(listed).line.text),
-    catalog.patterns.map(listed => listed.commands.map(member => display.text(member.text))),
+    listed.map(holder => outline.of(holder).line.text),
+    List.filled_by(listed.size, at => {
+      catalog.examples[at].map(number => display.text(listed[at].commands[number].text))
+    }),
   )
   App { catalog, patterns }
 }

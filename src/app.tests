@@ -138,3 +138,29 @@ test "whatever is written or carried, the past values are offered and the comman
     app.go_back()
   }
 }
+
+test "a pattern is listed and found by its recent commands, and by no others" (
+  lines: List<Sample>,
+  drawn: u8,
+) {
+  history = samples.generated(lines.first_items(40))
+  last = 1 + drawn % (history.size + 3)
+  recent = history.last_items(last)
+  var app = App.new(Catalog.new(history, last))
+  listed = app.patterns.rows.map(row => app.catalog.patterns[row.item])
+  expect listed.sum(holder => holder.usage().recent) == recent.size
+  expect listed.all(holder => holder.commands.any(member => recent.has(member.text)))
+
+  for line in history {
+    app.set_filter(line.utf8_lossy())
+    matching = recent.filter(
+      text => line.words().all(word => text.lower_ascii().contains(word.lower_ascii()))
+    )
+    expect app.patterns.rows.size
+      == listed.count(holder => holder.commands.any(member => matching.has(member.text)))
+    for row in app.patterns.rows {
+      example = app.catalog.examples[row.item][row.matched_text]
+      expect matching.has(listed[row.item].commands[example].text)
+    }
+  }
+}

@@ -4,8 +4,15 @@ import ./folding
 import ./pattern { Pattern }
 import ./ranking { Choice }
 
-// The patterns that have the most recent uses come first.
-pub type Catalog { pub readonly patterns: List<Pattern> }
+pub type Catalog {
+  // Those that have the most recent uses come first.
+  pub readonly patterns: List<Pattern>,
+  // The numbers of each pattern's recent commands, with the most typical first. It ends before the
+  // patterns that have none, which aren't listed.
+  pub readonly examples: List<List<Size>>,
+  // How many of the latest commands are recent, if she has said.
+  pub readonly last: Size?,
+}
 
 // One way in which a combination has been typed. Two of them differ only in their spacing.
 pub data Spelling { text: List<u8>, usage: Usage }
@@ -27,7 +34,19 @@ pub fn Catalog.new(entries: [List<u8>], last: Size? = none) -> Catalog {
   }
 
   recent = entries.last_items(last else entries.size)
-  Catalog { patterns: folding.fold(command.all_distinct(entries, entries.size - recent.size)) }
+  patterns = folding.fold(command.all_distinct(entries, entries.size - recent.size))
+  listed = patterns[..patterns.count(holder => holder.usage().recent > 0)]
+  var examples = listed.map(holder => holder.recent_numbers())
+
+  // A pattern's own order goes by the whole history.
+  if recent.size < entries.size {
+    places = folding.typical_places(command.all_distinct(recent))
+    for at, holder in listed {
+      examples[at].sort_by_int(number => places[holder.commands[number].text])
+    }
+  }
+
+  Catalog { patterns, examples, last }
 }
 
 // Returns the choices for the next gap. They come from the whole history, since two patterns can

@@ -87,6 +87,16 @@ fn closest(patterns: [Pattern], candidates: [Size], next: Command) -> Size? {
   best?.1
 }
 
+// Returns each command's place among those of its shape, where the most typical has the first.
+pub fn typical_places(commands: [Command]) -> Map<List<u8>, Size> {
+  var places = Map<List<u8>, Size>()
+  for _, alike in commands.group_by(next => next.shape) {
+    for place, next in typical_first(alike) { places[next.text] = place }
+  }
+
+  places
+}
+
 // A pattern's gaps go to the first words that differ, so this order decides what they are. It's a
 // dictionary's, starting at the position that varies least, with the commonest words first. So each
 // family's commands come together and open its own gaps, before a relative or an oddity can.

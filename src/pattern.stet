@@ -64,6 +64,16 @@ pub fn Pattern.usage(self) -> Usage {
   total
 }
 
+// Returns the numbers of the commands that have a recent use.
+pub fn Pattern.recent_numbers(self) -> List<Size> {
+  var numbers = List<Size>()
+  for number, member in @commands {
+    if member.usage.recent > 0 { numbers.push(number) }
+  }
+
+  numbers
+}
+
 // Whether `other` is this pattern with its gaps filled, wherever that command was folded.
 pub fn Pattern.fits(self, other: Command) -> Bool {
   other.words.size == @model().words.size

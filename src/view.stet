@@ -84,10 +84,16 @@ fn line_key(event: tui.Event, edit field: Field, edit requests: List<Request>) -
 }
 
 fn patterns_screen(app: App, preview: Room?, edit requests: List<Request>) {
-  menu_panel("Patterns", app.patterns, none, pattern_columns, edit requests, (item, column) => {
+  title = if app.catalog.last is some(last) {
+    "Patterns in the last {last.with_noun("command")}"
+  } else {
+    "Patterns"
+  }
+
+  menu_panel(title, app.patterns, none, pattern_columns, edit requests, (item, column) => {
     listed = app.catalog.patterns[item]
     if column == 0 {
-      return ui.label(listed.usage().count.with_commas(), align: :right)
+      return ui.label(listed.usage().recent.with_commas(), align: :right)
     }
 
     shown = outline.of(listed)
@@ -96,7 +102,7 @@ fn patterns_screen(app: App, preview: Room?, edit requests: List<Request>) {
 
   if preview is some(room) and app.patterns.current() is some(row) {
     chosen = app.catalog.patterns[row.item]
-    example = chosen.commands[row.matched_text]
+    example = chosen.commands[app.catalog.examples[row.item][row.matched_text]]
     shown = Outline.new(chosen, example, chosen.values_of(example))
     runs = tui.styled_runs(shown.line.text, gap_styles(shown, _ => open_gap))
     preview_panel("For example", room, runs)
@@ -140,7 +146,7 @@ fn gap_screen(
     style = if choice.shared_picks == earlier_picks { Style {} } else { muted }
     match column {
       0 if is_carried => ui.label("")
-      0 => ui.label(choice.usage.count.with_commas(), style: style, align: :right)
+      0 => ui.label(choice.usage.recent.with_commas(), style: style, align: :right)
       1 if is_carried => ui.label("carried", style: style)
       1 if earlier_picks > 0 => ui.label(company(choice.shared_picks, earlier_picks), style: style)
       else => {

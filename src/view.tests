@@ -1,7 +1,7 @@
 // A Session runs the view with no terminal.
 import ./app { Answer }
 import ./catalog { Catalog }
-import ./samples
+import ./samples { Sample }
 
 const down = "\x1b[B"
 const right = "\x1b[C"
@@ -780,4 +780,113 @@ test "editing a carried row renames the name that it showed" {
   var player = Player.at_first_gap(["x db02 db02 new.log", "x web01 web01 web01.log"])
   expect player.rows_after("{rewrite("new")}\r\ter\r")
     == ["carried new.log", "1 all web01.log", "carried newer.log"]
+}
+
+fn Player.with_last(last: Size, lines: [Str]) -> Player {
+  Player {
+    app: App.new(Catalog.new(samples.entries(lines), last)),
+    session: ui.Session.new((80, 24)),
+  }
+}
+
+// Returns the list's rows, each with its uses.
+fn Player.counted_rows(edit self, keys: Str) -> List<Text> {
+  lines = @press(keys).lines().map(line => copy line)
+  heading = lines.find_where(line => line.starts_with("│ Uses ")) else return []
+  var rows = List<Text>()
+  for line in lines[heading + 1..] {
+    row = line.strip_prefix("│")?.strip_suffix("│")?.trim() else break
+    if not row.is_empty() { rows.push(row) }
+  }
+
+  rows
+}
+
+// Returns the title of the screen's first panel.
+fn Player.title(edit self) -> Text {
+  @press("").lines()[0].replace("─", "").replace("╭", "").replace("╮", "").trim()
+}
+
+test "only the patterns of the recent commands are listed, and the title says so" {
+  lines = ["ls -la", "ls -la", "ls -la", "ping web01", "ping web02", "df -h"]
+  var player = Player.with_last(3, lines), plain = Player.new(lines, (80, 24))
+  expect player.counted_rows("") == ["2 ping ‹1›", "1 df -h"]
+  expect player.title() == "Patterns in the last 3 commands" and player.press("").contains("2 of 2")
+  expect player.press("ls").contains("Nothing matches")
+  expect player.prints("{backspace}{backspace}\r\r\r", "ping web02", is_new: false)
+
+  expect plain.counted_rows("") == ["3 ls -la", "2 ping ‹1›", "1 df -h"]
+  expect plain.title() == "Patterns"
+}
+
+test "the title has the number that was asked for" {
+  (last, title) = each((1, "1 command"), (1000, "1,000 commands"))
+  var player = Player.with_last(last, history)
+  expect player.title() == "Patterns in the last {title}"
+}
+
+test "the uses, the example and the order of a gap's values go by the recent commands" {
+  lines = ["ping web01"].repeat(5) + ["ping web02", "ping web01", "ping web02"]
+  (last, uses, example, rows) = each(
+    (3, 3, "ping web02", "2 web02, 1 web01"),
+    (8, 8, "ping web01", "6 web01, 2 web02"),
+    (1000, 8, "ping web01", "6 web01, 2 web02"),
+  )
+  var player = Player.with_last(last, lines)
+  expect player.counted_rows("") == ["{uses} ping ‹1›"] and player.press("").contains(example)
+  expect player.counted_rows("\r").join(", ") == rows
+}
+
+test "a tie in recent uses goes to the pattern that was used last" {
+  (last, rows) = each((3, "2 df -h, 1 id"), (4, "2 df -h, 2 id"), (5, "3 id, 2 df -h"))
+  var player = Player.with_last(last, ["id", "id", "id", "id", "df -h", "id", "df -h"])
+  expect player.counted_rows("").join(", ") == rows
+}
+
+test "a name is carried among the recent commands" {
+  var player =
+    Player.with_last(2, ["ls", "ssh web01 uptime > web01.log", "ssh web02 uptime > web02.log"])
+  expect player.counted_rows("") == ["2 ssh ‹1› uptime > ‹2›"]
+  expect player.rows_after("\r{rewrite("web13")}\r")
+    == ["carried web13.log", "1 all web02.log", "1 none web01.log"]
+  expect player.prints("\r\r", "ssh web13 uptime > web13.log")
+}
+
+test "an old command isn't found by the filter, but its values are offered and it isn't new" {
+  var player = Player.with_last(1, ["cp old x", "cp old x", "cp old x", "cp now y"])
+  expect player.press("").contains("cp now y") and player.press("old").contains("Nothing matches")
+  expect player.counted_rows("{backspace.repeat(3)}\r") == ["1 now", "0 old"]
+  expect player.rows_after("{down}\r") == ["0 all x", "1 none y"]
+  expect player.press("\r").contains("Used 3 times before")
+  expect player.prints("\r", "cp old x", is_new: false)
+}
+
+test "a combination from a pattern that isn't listed isn't new either" {
+  var player = Player.with_last(2, ["cp a y | wc", "cp a x|wc", "cp b y|wc"])
+  expect player.counted_rows("") == ["2 cp ‹1› ‹2›|wc"]
+  expect player.prints("\ra\ry\r\r", "cp a y | wc", is_new: false)
+}
+
+test "the filter shows the recent command that it found" {
+  var player = Player.with_last(3, ["ssh web1", "ssh web1", "ssh db", "ssh db", "ssh web2"])
+  expect player.press("").contains("ssh db") and player.press("web").contains("ssh web2")
+}
+
+test "a row isn't cut to tell it from a pattern that isn't listed" {
+  start = "echo {"a".repeat(100)}"
+  var player = Player.with_last(1, ["{start} | wc", "{start} | sort"])
+  var alone = Player.of(["{start} | sort"])
+  expect player.listed() == alone.listed()
+}
+
+test "if all the commands are recent, only the title is different" (
+  lines: List<Sample>,
+  extra: u8,
+) {
+  texts = lines.first_items(20).map(line => line.text()) + ["ls"]
+  var plain = Player.of(texts)
+  var player = Player.with_last(texts.size + extra % 3, texts.map(text => text[..]))
+  for keys in ["", down, "a", "\r", down, "\r"] {
+    expect player.press(keys).lines()[1..] == plain.press(keys).lines()[1..]
+  }
 }
