@@ -1,4 +1,4 @@
-// histpick [FILE]
+// histpick [--last N] [FILE]
 //
 // Lets the user put together a command from her shell history, and prints it.
 import cli
@@ -21,11 +21,28 @@ claim never uses Stdout except [cli.read, cli.report, run_on_screen, print]
 
 // Picks a command from your shell history, and prints it without running it.
 data Options {
-  file: cli.File?,        // the history, if it isn't $HISTFILE or your shell's usual file
+  file: cli.File?,  // the history, if it isn't $HISTFILE or your shell's usual file
   shell: history.Shell?,  // the shell that wrote the history, if the guess is wrong
+  last: Last?,  // list only the patterns of the last N commands, and count only those as uses
 }
 
-Options is cli.Cli { file as "FILE", shell as "--shell" }
+Options is cli.Cli { file as "FILE", shell as "--shell", last as "--last N" }
+
+// A number of commands. An Int would refuse a very large one, which only means the whole history.
+type Last { count: Size } where count >= 1
+
+Last is Shown {
+  fn text(self) -> Text { "{@count}" }
+}
+
+Last is FromText {
+  misfit = "must be a whole number from 1 up"
+
+  fn read(text: Str) -> Last? {
+    count = try text.bytes.parse_size_clamped()
+    if count == 0 { none } else { Last { count } }
+  }
+}
 
 // How long the program has to finish after a signal such as SIGTERM.
 const time_to_stop = 5s
@@ -134,7 +151,7 @@ fn main() -> u8 {
     return io.report(exit_trouble, "histpick: the history has no commands")
   }
 
-  var app = App.new(Catalog.new(commands))
+  var app = App.new(Catalog.new(commands, options.last?.count))
   ending = run_on_screen(edit app) catch e {
     return io.report(exit_trouble, "histpick: can't use the terminal: {e}")
   }

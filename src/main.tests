@@ -160,3 +160,40 @@ test "a byte that's spelled out is one character in the line, and what's typed i
 test "Ctrl-C in the line prints nothing" {
   expect pick("ls a\nls b\n", ["\r\tc", "\x03"]) == 130 and printed().is_empty()
 }
+
+fn set_arguments(line: Str) { Env.arguments = line.words().map(word => copy word) }
+
+test "--last counts commands and not lines, and goes anywhere among the other arguments" {
+  set_arguments(
+    each(
+      "--last 2 --shell bash history",
+      "--shell bash history --last 2",
+      "history --last=2 --shell bash",
+    )
+  )
+  expect pick(timed_history, ["", "\x1b[B\x1b[B\r\r"]) == 0 and printed() == "echo 'a\nb'\n"
+  expect Stdout.out.contains("Patterns in the last 2 commands") and Stdout.out.contains("2 of 2")
+  expect Stdout.out.contains("df -h") and Stdout.out.contains("echo 'a↵b'")
+  expect not Stdout.out.contains("uptime")
+}
+
+const timed_history = "#1700000001\nuptime\n#1700000002\necho 'a\nb'\n\n#1700000003\ndf -h\n"
+
+test "--last 1 lists only the latest command" {
+  set_arguments("--last 1 --shell bash history")
+  expect pick(timed_history, ["\x1b[B\r\r"]) == 0 and printed() == "df -h\n"
+  expect Stdout.out.contains("1 of 1") and not Stdout.out.contains("echo")
+}
+
+test "--last takes any number that's more than the history has" {
+  set_arguments("--last {each("4", "004", "9223372036854775808", "9".repeat(100)[..])} history")
+  expect pick(timed_history, ["up\r\r"]) == 0 and printed() == "uptime\n"
+}
+
+test "any other --last is refused by name" {
+  Env.arguments = ["history", "--last"]
+  value: Str? = each("0", "00", "-1", "2.5", "week", "", "+5", "1,000", "1e3", "--shell", none)
+  if value is some(text) { Env.arguments.push(text) }
+  expect pick("ls\n", []) == 2 and Stdout.out.is_empty()
+  expect Log.lines.any(line => line.contains("--last"))
+}

@@ -22,6 +22,12 @@ assert picker.finish(b"\r") == (
     b"histpick: NEW: you have never used this combination\n",
 )
 
+# The recent commands are put in order again, which is most work if only one is left out.
+picker = Picker("--last", str(len(lines) - 1), "history")
+picker.press(b"", until=b"Patterns in the last 100,001 commands")
+picker.press(b"rsync\r'report 64321.\rhost121:\r", until=b"Used 1 time before")
+assert picker.finish(b"\r") == (0, b"rsync -avz 'report 64321.pdf' admin@host121:/srv\n", b"")
+
 # Each of 100,000 values is too wide, and the latest has to show where it parts from the rest.
 folder = "s3://company-prod-backups-eu-west-1/databases/postgres/shop/daily/full/compressed/2026/12"
 with open("history", "w") as file:

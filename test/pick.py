@@ -29,3 +29,15 @@ for stdin, piped in [(subprocess.PIPE, b"ls\n"), (subprocess.DEVNULL, None)]:
     output, messages = picker.process.communicate(piped, timeout=60)
     assert (picker.process.returncode, output) == (2, b""), messages
     assert b"standard input" in messages, messages
+
+# The limits let it read the file, wherever that comes among the options.
+with open("history", "w") as file:
+    file.write("ls\nls\ndf -h\n")
+for arguments in ["--last 1 history", "history --last 1", "--shell bash --last 1 history"]:
+    picker = Picker(*arguments.split())
+    picker.press(b"", until=b"Patterns in the last 1 command")
+    assert picker.finish(b"\r\r") == (0, b"df -h\n", b"")
+
+# The help ends the program itself, so it's tested here.
+helped = subprocess.run([os.environ["PROGRAM"], "--help"], capture_output=True, timeout=60)
+assert helped.returncode == 0 and b"--last N" in helped.stdout, helped
