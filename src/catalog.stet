@@ -33,20 +33,90 @@ pub fn Catalog.new(entries: [List<u8>], last: Size? = none) -> Catalog {
     every member in holder.commands { entries.has(member.text) }
   }
 
-  recent = entries.last_items(last else entries.size)
-  patterns = folding.fold(command.all_distinct(entries, entries.size - recent.size))
-  listed = patterns[..patterns.count(holder => holder.usage().recent > 0)]
-  var examples = listed.map(holder => holder.recent_numbers())
+  spec recent_count = min(last else entries.size, entries.size)
+  spec latest = entries[entries.size - recent_count..]
 
-  // A pattern's own order goes by the whole history.
-  if recent.size < entries.size {
-    places = folding.typical_places(command.all_distinct(recent))
-    for at, holder in listed {
-      examples[at].sort_by_int(number => places[holder.commands[number].text])
+  // The uses of the listed patterns add up to the number of recent commands, and the most come
+  // first.
+  claim result.examples.size <= result.patterns.size
+    and folding.recent_uses(result.patterns[..result.examples.size]) == recent_count
+
+  claim every later in 0..result.patterns.size {
+    every earlier in 0..later {
+      command.recent_uses(result.patterns[earlier].commands)
+        >= command.recent_uses(result.patterns[later].commands)
     }
   }
 
+  // A command's recent uses are its repeats among those.
+  claim every holder in result.patterns {
+    every member in holder.commands {
+      member.usage.recent == latest.count(entry => entry == member.text)
+    }
+  }
+
+  // A pattern is listed exactly when it holds a recent command, and those are its examples.
+  claim every at, holder in result.patterns {
+    (at < result.examples.size) == any member in holder.commands { latest.has(member.text) }
+  }
+
+  claim every at, numbers in result.examples {
+    (every number in numbers { number < result.patterns[at].commands.size })
+      and every number, member in result.patterns[at].commands {
+        numbers.has(number) == latest.has(member.text)
+      }
+  }
+
+  recent = entries.last_items(last else entries.size)
+  patterns = folding.fold(command.all_distinct(entries, entries.size - recent.size))
+  prove every holder in patterns {
+    every member in holder.commands { (member.usage.recent > 0) == latest.has(member.text) }
+  }
+
+  // A pattern's own order goes by the whole history, so it only serves if all of that is recent.
+  places = if recent.size < entries.size {
+    some(folding.typical_places(command.all_distinct(recent)))
+  } else {
+    none
+  }
+
+  listed = patterns[..listed_count(patterns)]
+  var examples = List<List<Size>>()
+  for holder in listed { examples.push(examples_of(holder, places)) }
   Catalog { patterns, examples, last }
+}
+
+// Returns how many of the patterns have a recent use. Those are the first ones.
+fn listed_count(patterns: [Pattern]) -> Size {
+  proved require every later in 0..patterns.size {
+    every earlier in 0..later {
+      command.recent_uses(patterns[earlier].commands)
+        >= command.recent_uses(patterns[later].commands)
+    }
+  }
+
+  claim result <= patterns.size
+    and folding.recent_uses(patterns[..result]) == folding.recent_uses(patterns)
+  claim every at, holder in patterns {
+    (at < result) == any member in holder.commands { member.usage.recent > 0 }
+  }
+
+  var count = 0
+  while count < patterns.size and patterns[count].usage().recent > 0 { count += 1 }
+  count
+}
+
+// Returns the numbers of the pattern's recent commands, in the order of their places if it's given.
+fn examples_of(holder: Pattern, places: Map<List<u8>, Size>?) -> List<Size> {
+  claim every number in result { number < holder.commands.size }
+  claim every number, member in holder.commands { result.has(number) == (member.usage.recent > 0) }
+
+  var numbers = holder.recent_numbers()
+  if places is some(by_text) {
+    numbers.sort_by_int(number => by_text[holder.commands[number].text])
+  }
+
+  numbers
 }
 
 // Returns the choices for the next gap. They come from the whole history, since two patterns can

@@ -50,7 +50,7 @@ pub type Command {
   }
 
 pub fn Command.new(text: [u8], usage: Usage) -> Command {
-  claim result.text == text
+  claim result.text == text and result.usage == usage
 
   line = words.split(text)
   word_roles = roles.of(line.words)
@@ -65,23 +65,61 @@ pub fn Command.new(text: [u8], usage: Usage) -> Command {
   Command { text, words: line.words, trailing_space: line.trailing_space, shape, usage }
 }
 
+pub spec fn recent_uses(commands: [Command]) -> Int { commands.sum(member => member.usage.recent) }
+
 // Returns one Command for each different entry of the history. The entries from `first_recent` on
 // are the recent ones.
 pub fn all_distinct(entries: [List<u8>], first_recent: Size = 0) -> List<Command> {
+  require first_recent <= entries.size
   claim every entry in entries {
     any command in result { command.text == entry }
   }
 
   claim every command in result { entries.has(command.text) }
 
+  // Each recent entry is counted once, by its own command.
+  claim recent_uses(result) == entries.size - first_recent
+  claim every command in result {
+    command.usage.recent == entries[first_recent..].count(entry => entry == command.text)
+  }
+
+  usages = usages_of(entries, first_recent).entry_list()
+  var commands = List<Command>()
+  for done, distinct in usages {
+    invariant commands.size == done and every at, made in commands {
+      made.text == usages[at].key and made.usage == usages[at].value
+    }
+
+    invariant recent_uses(commands) == usages[..done].sum(seen => seen.value.recent)
+
+    commands.push(Command.new(distinct.key, distinct.value))
+  }
+
+  commands
+}
+
+fn usages_of(entries: [List<u8>], first_recent: Size) -> Map<List<u8>, Usage> {
+  require first_recent <= entries.size
+  claim every entry in entries { result.has(entry) }
+  claim result.entry_list().sum(seen => seen.value.recent) == entries.size - first_recent
+  claim every text, usage in result {
+    entries.has(text) and usage.recent == entries[first_recent..].count(entry => entry == text)
+  }
+
   var usages = Map<List<u8>, Usage>()
   for position, entry in entries {
+    invariant usages.entry_list().sum(seen => seen.value.recent) == max(position - first_recent, 0)
+    invariant every text: List<u8> {
+      (usages.get(text)?.recent else 0)
+        == entries[first_recent..max(position, first_recent)].count(seen => seen == text)
+    }
+
     edit usage = usages.get_or_insert(entry, Usage {})
     recent = if position >= first_recent { 1 } else { 0 }
     usage = usage.plus(Usage { count: 1, recent, last: position })
   }
 
-  usages.map((text, usage) => Command.new(text, usage))
+  usages
 }
 
 pub fn Command.has_words(self, texts: [List<u8>]) -> Bool {

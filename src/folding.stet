@@ -27,22 +27,45 @@ pub spec fn hold_exactly(patterns: [Pattern], commands: [Command]) -> Bool {
     }
 }
 
+pub spec fn recent_uses(patterns: [Pattern]) -> Int {
+  patterns.sum(holder => command.recent_uses(holder.commands))
+}
+
 // Returns the patterns, with those that have the most recent uses first.
 pub fn fold(commands: [Command]) -> List<Pattern> {
   claim hold_exactly(result, commands)
+  claim recent_uses(result) == command.recent_uses(commands)
+  claim every later in 0..result.size {
+    every earlier in 0..later {
+      command.recent_uses(result[earlier].commands) >= command.recent_uses(result[later].commands)
+    }
+  }
 
-  groups = commands.group_by(next => next.shape).values()
+  by_shape = commands.group_by(next => next.shape)
+  groups = by_shape.values()
   prove every wanted in commands {
     any alike in groups { alike.has(wanted) }
   }
 
+  proof sum_by_groups(commands, next => next.shape, by_shape, member => member.usage.recent)
+  prove groups.sum(group => command.recent_uses(group)) == command.recent_uses(commands)
+  prove every alike in groups {
+    every member in alike { commands.has(member) }
+  }
+
   var patterns = List<Pattern>()
   for done, alike in groups {
+    invariant every holder in patterns {
+      every member in holder.commands { commands.has(member) }
+    }
+
     invariant every group in groups[..done] {
       every wanted in group {
         any holder in patterns { holder.commands.has(wanted) }
       }
     }
+
+    invariant recent_uses(patterns) == groups[..done].sum(group => command.recent_uses(group))
 
     folded = fold_alike(typical_first(alike))
     patterns.append(folded)
@@ -55,10 +78,12 @@ pub fn fold(commands: [Command]) -> List<Pattern> {
 // Folds commands that have the same shape.
 fn fold_alike(commands: [Command]) -> List<Pattern> {
   claim hold_exactly(result, commands)
+  claim recent_uses(result) == command.recent_uses(commands)
 
   var patterns = List<Pattern>(), index = Index {}
   for done, next in commands {
     invariant hold_exactly(patterns, commands[..done])
+    invariant recent_uses(patterns) == command.recent_uses(commands[..done])
 
     numbered = index.number_cells(next)
     if closest(patterns, index.candidates(numbered), next) is some(at) {

@@ -59,13 +59,23 @@ pub fn Pattern.new(first: Command) -> Pattern {
 pub fn Pattern.model(self) -> read Command { @commands[0] }
 
 pub fn Pattern.usage(self) -> Usage {
+  claim result.recent == command.recent_uses(@commands)
+
   var total = Usage {}
-  for member in @commands { total = total.plus(member.usage) }
+  for done, member in @commands {
+    invariant total.recent == command.recent_uses(@commands[..done])
+
+    total = total.plus(member.usage)
+  }
+
   total
 }
 
 // Returns the numbers of the commands that have a recent use.
 pub fn Pattern.recent_numbers(self) -> List<Size> {
+  claim every number in result { number < @commands.size }
+  claim every number, member in @commands { result.has(number) == (member.usage.recent > 0) }
+
   var numbers = List<Size>()
   for number, member in @commands {
     if member.usage.recent > 0 { numbers.push(number) }
