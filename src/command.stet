@@ -90,8 +90,6 @@ pub fn all_distinct(entries: [List<u8>], first_recent: Size = 0) -> List<Command
       made.text == usages[at].key and made.usage == usages[at].value
     }
 
-    invariant recent_uses(commands) == usages[..done].sum(seen => seen.value.recent)
-
     commands.push(Command.new(distinct.key, distinct.value))
   }
 

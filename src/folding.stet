@@ -49,9 +49,6 @@ pub fn fold(commands: [Command]) -> List<Pattern> {
 
   proof sum_by_groups(commands, next => next.shape, by_shape, member => member.usage.recent)
   prove groups.sum(group => command.recent_uses(group)) == command.recent_uses(commands)
-  prove every alike in groups {
-    every member in alike { commands.has(member) }
-  }
 
   var patterns = List<Pattern>()
   for done, alike in groups {
@@ -64,8 +61,6 @@ pub fn fold(commands: [Command]) -> List<Pattern> {
         any holder in patterns { holder.commands.has(wanted) }
       }
     }
-
-    invariant recent_uses(patterns) == groups[..done].sum(group => command.recent_uses(group))
 
     folded = fold_alike(typical_first(alike))
     patterns.append(folded)

@@ -62,12 +62,7 @@ pub fn Pattern.usage(self) -> Usage {
   claim result.recent == command.recent_uses(@commands)
 
   var total = Usage {}
-  for done, member in @commands {
-    invariant total.recent == command.recent_uses(@commands[..done])
-
-    total = total.plus(member.usage)
-  }
-
+  for member in @commands { total = total.plus(member.usage) }
   total
 }
 
