@@ -35,3 +35,52 @@ Each of these follows README.md or NOTES.md, or isn't ruled out by them, but cou
 - Files reached by links, odd names, `$HISTFILE` and a pipe, and files that were cut short, padded with NULs or replaced while in use.
 - Ctrl-C, Ctrl-Z (also inside `$(…)`), SIGTERM, SIGHUP and resizing.
 - A million commands, which loaded in 4 s and took 1.6 GB, and 50,000 patterns beside one of 50,000 commands.
+
+## 2027-01-07, of ced6f64 (a second look)
+The code is the same, so the findings above are still open. This looked elsewhere: at folding, here-documents, new mixes of past values and the default file. All of it was run through the built program, on a terminal.
+
+### Bugs, worst first
+1. **Two one-off commands break up a job that was typed 200 times.** The history has 50 of each of the first four lines, and one of each of the last two:
+
+       ssh web1 sudo cat a.log
+       ssh web1 sudo cat b.log
+       ssh web2 sudo cat a.log
+       ssh web2 sudo cat b.log
+       ssh web1 git pull origin
+       ssh web2 systemctl restart nginx
+
+   It should list `ssh ‹1› sudo cat ‹2›` with 200 uses, as it does without the last two lines. One command with different hosts and files is SPEC.md's own case. The program lists `ssh web1 ‹1› ‹2› ‹3›` and `ssh web2 ‹1› ‹2› ‹3›`, with 101 each. So the host can't be picked or written, while `sudo` and `cat`, which 200 of the 202 have, are gaps. NOTES.md gives the gaps to the words that vary most, and warns of a host that's in most of the commands, but these are even. It only fits that rule if a word that was typed once counts as much as one that was typed 200 times.
+
+   Such a job was split in 47 of 600 drawn histories, which had 2 to 8 hosts and up to 40 other `ssh` commands. All 47 had four hosts or fewer.
+2. **Apostrophes in two here-documents put the program between them in a gap.** Take this command after a timestamp, and the same with `rm x` for `ls x`:
+
+       { cat > a <<EOF
+       we don't
+       EOF
+       ls x
+       cat > b <<EOF
+       we won't
+       EOF
+       }
+
+   They should be two patterns, since README.md keeps apart commands that differ in the first word after a line break. They're listed as one, `{ cat > a <<EOF↵we ‹1›↵EOF↵}`, which shows neither program nor the second file. Its values are `don't↵EOF↵rm x↵cat > b <<EOF↵we won't` and the same with `ls`. A file that bash itself wrote does this too, as does zsh's format without the braces.
+3. **A command of several lines is cut up, and its pieces are offered as used.** With timestamps and `lithist`, bash itself saved `coproc W {`, `  rm -rf build` and `}` after one timestamp. That's one command, since NOTES.md says that an open block runs until it's closed. The program lists three. It prints `  rm -rf build` alone as "Used 1 time before", and the whole command can't be rebuilt. A `case` with the branch `a|esac)`, and a here-document opened by `<<'a\b'` that has the line `ab`, are cut up too. All three are rare.
+4. **A value written in a here-document can add a command.** The history has `cat > motd <<EOF↵hello bob↵EOF` and the same with `al`, each after a timestamp. Press Tab in the gap, and paste `'x↵EOF↵id↵#'` in place of the value. It should be refused, by rule 8 of NOTES.md. It's taken, and the printed command ran `id` when given to bash. The review does show it, as NEW, and it's unlikely to be pasted by chance.
+5. **More inputs for the first two bugs of the last review.** After a timestamp, `for i in a b; { echo $i; }` swallows the untimed commands that follow. `A=$[1 + 2] ls x` and `A=$[1 + 2] rm x` share the pattern `A=$[1 + 2] ‹1› x`.
+
+### For the owner to decide
+Each of these follows README.md or NOTES.md, or isn't ruled out by them, but could hurt. The first is the likeliest.
+- **Sending a past file to another past host puts the wrong host and file on top.** The history has README.md's `scp … && ssh … install …` for `app-1.0.tar.gz` on `web02`, and then for `app-1.1.tar.gz` on `web01`. After picking `app-1.1.tar.gz` and `web02:/tmp/`, the third gap has `web01` on top. Pick `web02` there, and the fourth has the old file on top. Enter and Enter print `scp app-1.1.tar.gz web02:/tmp/ && ssh web02 sudo install /tmp/app-1.0.tar.gz /opt/app/`. It's labeled NEW, but so is the command that she meant.
+- **A new name isn't carried to a word that never varied.** With `scp a.tgz web01:/tmp/ && ssh web01 sudo reboot` and the same with `/opt/`, writing `web13:/opt/` gives `scp a.tgz web13:/opt/ && ssh web01 sudo reboot`. Nothing points out the old host, and it can't be edited. Nor does changing `app-1.1.tgz` to `app-1.2.tgz` reach a later `cd app-1.1`, since the whole file name is the name.
+- **The example that a filter finds isn't what Enter gives.** With `ssh web1 uptime` and two of `ssh db2 uptime`, the filter `web1` shows the example `ssh web1 uptime`. Enter three times prints `ssh db2 uptime`, as a used command.
+- **A here-document takes another's indentation.** Two that write YAML, and differ in how far a key is indented, share a pattern. Picking `y.yml` and changing its `c: 2` to `c: 3` prints it with the indentation of `x.yml`, which puts `c` under another key.
+- **A line such as `#123` in a timed here-document is lost, and cuts it in two.** `cat > todo <<EOF↵fix these↵#123↵rm x↵EOF` is listed as three used commands. One is `rm x`, and another has no `EOF`.
+- **`--shell` doesn't choose the file.** If `$SHELL` is bash, `histpick --shell zsh` reads `~/.bash_history` as zsh's, though `~/.zsh_history` is there. So `rm суп.txt` is printed with other bytes, and no warning.
+- **Some different values still look the same.** `web1` has nothing spelled out when U+FE0F, U+034F or U+3164 follows it. `café` with its accent as one character and as two gives two rows, and the filter `é` finds only one.
+
+### Tried, with nothing else found
+- 49 more kinds of command, typed and pasted into bash with line editing on, with and without `lithist`, and 59 more things that can stand before a program. Some other odd cases fell under limits that README.md or NOTES.md gives. zsh still isn't installed.
+- 400 drawn histories of two or three jobs that vary in different places. In all but one, each job had a pattern that made all its commands.
+- In tmux: keys typed ahead, scrolling and coming back, editing an earlier gap again, the NEW label on screens of 1 to 4 rows, and 60 lists of long rows, half with wide, joined or hidden characters. No two of those rows looked alike, and each review matched what was printed.
+- About 30 mixes of arguments, `$HOME`, `$SHELL`, `$HISTFILE` and `$TERM`, and an output or standard error that's closed or full.
+- Single commands of 1 MB in six forms, which loaded in under 3 s, and pastes of 100 KB into the filters and the line.
