@@ -1,7 +1,7 @@
 # Notes
 
 ## Open questions about the spec
-- If `--last N` is more than the history has, should the title say N or the number of commands? It says N, as in "Patterns in the last 1,000 commands" for a history of eight.
+None.
 
 ## Rules that must always hold
 1. I can rebuild every command in my history from its pattern, byte for byte, with its quotes and spacing. `--last` only leaves out whole patterns.
@@ -32,7 +32,7 @@
 - `--last` doesn't change how commands are folded. A pattern keeps its gaps and its spacing, even if its recent commands are all the same. It's listed if it counts a recent command in its uses, and not if one only fits it.
 - With `--last`, a pattern's example is the one that would be most typical if the history had only the recent commands.
 - With `--last`, the review's "Used 3 times before" still counts the whole history, while its spacings are in order of their recent uses. Values or spacings that have none go by which was used last.
-- N is written in digits alone, so `+5` and `1,000` are refused. The title shows an N above 2^56 as that number.
+- N is written in digits alone, so `+5` and `1,000` are refused. The title says N even if the history has fewer commands, and shows an N above 2^56 as that number.
 - Gaps are filled from left to right, with a past value, a carried one or one that I write. Only gaps can be edited, and nothing is saved.
 - A filter ignores case, and its words can come in any order, but one command has to have them all.
 - A new combination takes the spacing of the pattern's most typical command.
