@@ -890,3 +890,39 @@ test "if all the commands are recent, only the title is different" (
     expect player.press(keys).lines()[1..] == plain.press(keys).lines()[1..]
   }
 }
+
+fn install(file: Str, host: Str) -> Text {
+  "scp {file} {host}:/tmp/ && ssh {host} sudo install /tmp/{file} /opt/app/"
+}
+
+fn Player.with_releases() -> Player {
+  Player.of([install("app-1.0.tar.gz", "web02"), install("app-1.1.tar.gz", "web01")], (100, 24))
+}
+
+test "a past file that's sent to another past host is the one that's installed, on that host" {
+  var player = Player.with_releases()
+  expect player.rows_after("\rapp-1.1\rweb02\r") == ["1 1 of 2 web02", "1 1 of 2 web01"]
+  expect player.rows_after("\r") == ["1 1 of 3 /tmp/app-1.1.tar.gz", "1 2 of 3 /tmp/app-1.0.tar.gz"]
+  expect player.prints("\r\r", install("app-1.1.tar.gz", "web02"))
+}
+
+test "so is a new file that began from that one" {
+  var player = Player.with_releases()
+  expect player.rows_after("\rapp-1.1{rewrite("app-1.2.tar.gz")}\rweb02\r")[0] == "1 1 of 2 web02"
+  expect player.rows_after("\r") == [
+    "carried /tmp/app-1.2.tar.gz",
+    "1 1 of 3 /tmp/app-1.1.tar.gz",
+    "1 2 of 3 /tmp/app-1.0.tar.gz",
+  ]
+  expect player.prints("\r\r", install("app-1.2.tar.gz", "web02"))
+}
+
+test "a name doesn't lift a value above one that went with all the picks" {
+  var player = Player.of(["cp web.conf /etc/app.conf", "cp app.conf /etc/main"], (100, 24))
+  expect player.rows_after("\r\r") == ["1 all /etc/main", "1 none /etc/app.conf"]
+}
+
+test "a value that began from the filter gives no names" {
+  var player = Player.at_first_gap(["cp a x new.log", "cp b x old.log", "cp b y old.log"])
+  expect player.rows_after("new\t\rx\r") == ["1 1 of 2 old.log", "1 1 of 2 new.log"]
+}
