@@ -1,3 +1,4 @@
+import arrays
 import ./catalog { Catalog }
 import ./samples { Sample }
 
@@ -49,5 +50,58 @@ test "no value is offered twice, and the top choices lead to a used command" (li
     }
 
     expect catalog.finish(chosen, picks) is :used(_)
+  }
+}
+
+// Each has names that are in others, whole or in part, or that are too short to count.
+const named_values: List<Text> = [
+  "web1", "web10", "WEB1", "db", "db/app", "app.tgz", "web1:/app.tgz", "web1-db/web1", "tgz@web10",
+]
+
+// The ticket's rule, for ASCII. A pick that its gap has never had gives no names.
+fn slowly_ranked(history: [[Text; 4]], picks: [Text]) -> List<Text> {
+  var names = Set<Text>()
+  for gap, pick in picks {
+    if history.any(line => line[gap] == pick) {
+      for name in pick.split_in(ascii_set(":/@")) {
+        if name.size >= 3 { names.add(name) }
+      }
+    }
+  }
+
+  shared = history
+    .map(line => List.filled_by(picks.size, gap => line[gap] == picks[gap]))
+    .map(matches => matches.count(is_same => is_same))
+  Set.of(history.map(line => line[picks.size])).keys().sorted_by(value => {
+    lines = List.filled_by(history.size, at => at).filter(at => history[at][picks.size] == value)
+    most = lines.map(at => shared[at]).max() else panic("it was used")
+    best = lines.filter(at => shared[at] == most)
+    group = if most == picks.size { 0 } else if most > 0 { 1 } else { 2 }
+    repeated = if group == 1 { names.count(name => slowly_has(value, name)) } else { 0 }
+    (group, -repeated, -most, -best.size, -best[best.size - 1])
+  })
+}
+
+fn slowly_has(value: Str, name: Str) -> Bool {
+  any start in 0..value.size {
+    value.bytes[start..].starts_with(name) and [start - 1, start + name.size].all(at => {
+      value.get(at) is not some('a'..='z' | 'A'..='Z' | '0'..='9')
+    })
+  }
+}
+
+test "a gap's values are in the order of a slow model, whatever was picked" (
+  lines: List<[u8; 4]>,
+  drawn_picks: [u8; 3],
+) {
+  history = lines.first_items(12)
+    .map(line => arrays.map(line, pick => named_values[pick % named_values.size]))
+  commands = command.all_distinct(history.map(line => concat(["x ", line[..].join(" ")])))
+  var fitting = List<read Command>()
+  for member in commands { fitting.push(member) }
+  for count in 0..=3 {
+    picks = drawn_picks[..count].map(pick => named_values[pick % named_values.size])
+    offered = choices(fitting, [1, 2, 3, 4], picks.map(pick => copy pick.bytes))
+    expect offered.map(choice => choice.value.utf8_lossy()) == slowly_ranked(history, picks)
   }
 }

@@ -926,3 +926,20 @@ test "a value that began from the filter gives no names" {
   var player = Player.at_first_gap(["cp a x new.log", "cp b x old.log", "cp b y old.log"])
   expect player.rows_after("new\t\rx\r") == ["1 1 of 2 old.log", "1 1 of 2 new.log"]
 }
+
+test "whichever past file and past host she picks, the top rows finish that job" (
+  earlier: List<(u8, u8)>,
+  file_pick: u8,
+  host_pick: u8,
+) {
+  jobs = ([(u8(0), u8(0)), (1, 1)] + earlier.first_items(20)).map(
+    ((file, host)) => ("app-1.{file % 4}.tgz", "web0{host % 4}")
+  )
+  (file, host) = (jobs[file_pick % jobs.size].0, jobs[host_pick % jobs.size].1)
+  var player = Player.of(jobs.map(job => install(job.0, job.1)))
+  expect player.prints(
+    "\r{file}\r{host}\r\r\r\r",
+    install(file, host),
+    is_new: not jobs.has((file, host)),
+  )
+}
