@@ -7,7 +7,7 @@ None.
 1. I can rebuild every command in my history from its pattern, byte for byte, with its quotes and spacing. `--last` only leaves out whole patterns.
 2. Commands that start with different programs never share a pattern. README.md says exactly which words count as programs.
 3. A combination that I've never used is labeled as new before it's printed, and one that I have used isn't, however long ago that was.
-4. A gap offers every value that I've used there, recent or not, and those that went with my earlier picks come first. Any other row is marked as carried.
+4. A gap offers every value that I've used there, recent or not: first those that went with all my earlier picks, then with some, and then the rest. Only carrying can lift one higher, and any other row is marked as carried.
 5. The command is only printed. Nothing is run, my history isn't changed, and if I back out nothing is printed.
 6. However a row is cut or spelled on the screen, the filter searches all of it, and the command is printed whole, with its own bytes.
 7. At 80 columns, a row always shows where it parts from the row that shares its longest start.

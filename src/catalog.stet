@@ -148,9 +148,7 @@ pub fn Catalog.choices(self, chosen: Pattern, picks: [List<u8>]) -> List<Choice>
     }
   }
 
-  claim every later in 0..result.size {
-    every earlier in 0..later { result[earlier].shared_picks >= result[later].shared_picks }
-  }
+  claim ranking.is_in_order(result, picks.size)
 
   ranking.choices(@commands_fitting(chosen), chosen.gaps, picks)
 }

@@ -1,4 +1,4 @@
-// Notices that she has changed a name in a value, and makes the same change in others.
+// Finds the names in a value, notices that she has changed one, and makes that change in others.
 import unicode
 
 pub data Rename { from: List<u8>, to: List<u8> }
@@ -17,9 +17,14 @@ pub fn between(before: [u8], after: [u8]) -> Rename? {
   }
 
   [change] = changes.keys() else return none
-  if not (is_in_name(change.from, 0) and is_in_name(change.to, 0)) { return none }
-  if unicode.grapheme_count(change.from.utf8_lossy()) < min_name_characters { return none }
-  change
+  if is_long_name(change.from) and is_in_name(change.to, 0) { change } else { none }
+}
+
+// Returns the value's names that are long enough to be looked for in others.
+pub fn names_in(value: [u8]) -> List<List<u8>> { runs(value).filter(run => is_long_name(run)) }
+
+fn is_long_name(run: [u8]) -> Bool {
+  is_in_name(run, 0) and unicode.grapheme_count(run.utf8_lossy()) >= min_name_characters
 }
 
 // Splits a value into its names and what's between them.
@@ -47,20 +52,32 @@ pub fn apply(renames: [Rename], value: [u8]) -> List<u8>? {
 // Adds one part of the value. The later renames only see what the first leaves of it.
 fn add_renamed(edit renamed: List<u8>, renames: [Rename], value: [u8], from: Size, to: Size) {
   rename = renames.first() else return renamed.extend(value[from..to])
-  var done = from, at = from
-  while value[at..to].find_bytes(rename.from) is some(offset) {
-    (start, end) = (at + offset, at + offset + rename.from.size)
-    if is_in_letter_or_digit(value, start - 1) or is_in_letter_or_digit(value, end) {
-      at = start + 1
-      continue
-    }
-
+  var done = from
+  while find_name(value, rename.from, done, to) is some(start) {
     add_renamed(edit renamed, renames[1..], value, done, start)
     renamed.extend(rename.to)
-    (done, at) = (end, end)
+    done = start + rename.from.size
   }
 
   add_renamed(edit renamed, renames[1..], value, done, to)
+}
+
+pub fn has_name(value: [u8], name: [u8]) -> Bool {
+  find_name(value, name, 0, value.size) is not none
+}
+
+// Returns the first place in this part of the value that has the name, with no letter or digit
+// beside it.
+fn find_name(value: [u8], name: [u8], from: Size, to: Size) -> Size? {
+  var at = from
+  loop {
+    start = at + try value[at..to].find_bytes(name)
+    if not [start - 1, start + name.size].any(beside => is_in_letter_or_digit(value, beside)) {
+      return start
+    }
+
+    at = start + 1
+  }
 }
 
 fn is_in_name(value: [u8], at: Size) -> Bool {

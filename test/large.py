@@ -60,3 +60,13 @@ picker = Picker("history")
 picker.press(b"", until=b"Filter")
 picker.press(b"\r\t\x7f\x7f\x7fnew\r", until=b"carried")
 assert picker.finish(b"\r\r")[:2] == (0, b"cp " + b"\xe9/" * 100_000 + b"new " + b"new/" * 50_000 + b"\n")
+
+# Each of 100,000 values went with one of two picks, and is searched for each of 200 names.
+names = ",".join(f"tag{i}" for i in range(200))
+with open("history", "w") as file:
+    file.write(f"push {names} old /srv/tag7/first.tgz\n")
+    file.writelines(f"push none web01 /srv/tags/{i:06}.tgz\n" for i in range(100_000))
+
+picker = Picker("history")
+picker.press(b"", until=b"100,001")
+assert picker.finish(b"\rtag\rweb01\r\r\r")[:2] == (0, f"push {names} web01 /srv/tag7/first.tgz\n".encode())
