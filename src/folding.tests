@@ -124,6 +124,16 @@ test "an oddity doesn't split a family, wherever it comes" {
   expect outlines(history) == ["4 x a b c _ _", "1 x p q r h1 f1"]
 }
 
+test "two odd commands don't break up a job that was typed 200 times" {
+  job = ["web1", "web2"].flat_map(host => {
+    ["a.log", "b.log"].flat_map(file => List.filled(50, concat(["ssh {host} sudo cat {file}"])))
+  })
+
+  odd = samples.entries(["ssh web1 git pull origin", "ssh web2 systemctl restart nginx"])
+  expect outlines(each(job + odd, odd + job))
+    == ["200 ssh _ sudo cat _", "1 ssh web2 systemctl restart nginx", "1 ssh web1 git pull origin"]
+}
+
 test "the gaps are just the words that differ, and no two patterns could be one" (
   history: List<Sample>,
 ) {
