@@ -134,6 +134,25 @@ test "two odd commands don't break up a job that was typed 200 times" {
     == ["200 ssh _ sudo cat _", "1 ssh web2 systemctl restart nginx", "1 ssh web1 git pull origin"]
 }
 
+// A command that shares the job's host, and none of its other arguments.
+data Oddity { host: u8, words: [u8; 3], place: u8 }
+
+test "a job that was typed 200 times stays whole among 70 other commands to its hosts" (
+  extra_hosts: u8,
+  extra_files: u8,
+  oddities: List<Oddity>,
+) {
+  (hosts, files) = (2 + extra_hosts % 4, 2 + extra_files % 4)
+  var history =
+    List.filled_by(200, at => concat(["ssh web{at % hosts} sudo cat {at / hosts % files}.log"]))
+  for oddity in oddities.first_items(70) {
+    rest = oddity.words[..].map(word => "w{word % 8}").join(" ")
+    history.insert(oddity.place % 200, concat(["ssh web{oddity.host % hosts} {rest}"]))
+  }
+
+  expect outlines(history)[0] == "200 ssh _ sudo cat _"
+}
+
 test "the gaps are just the words that differ, and no two patterns could be one" (
   history: List<Sample>,
 ) {
