@@ -1,7 +1,7 @@
 # Notes
 
 ## Open questions about the spec
-None.
+- Should two jobs stay apart if nearly all their uses have the same host and file? They don't, since every use counts in folding: that host gets one pattern for both, as README.md says. They would if each different command counted once, but then two odd commands could break up a job.
 
 ## Rules that must always hold
 1. I can rebuild every command in my history from its pattern, byte for byte, with its quotes and spacing. `--last` only leaves out whole patterns.
@@ -26,7 +26,7 @@ None.
 - Blank lines, timestamps and, in bash's history, a CR at the end of a line aren't part of any command.
 - Commands share a pattern only if they have the same number of words, the same operators, and options (words that start with `-`) in the same places. `a|b` and `a | b` don't share one, but more or less space between words makes no difference. A backslash that continues the line is space, unless it's inside a word, or joins one to `<`, `>` or `(`.
 - Whatever stands between a wrapper such as `sudo` or `timeout` and the program that it runs is never a gap, apart from variables and redirected files. After a wrapper's option that src/roles.stet doesn't list, the program's first argument may not be a gap either. An option's value that's a wrapper's name is taken to be that wrapper.
-- Where more than a few words vary among similar commands, the ones that vary most become the gaps. So if one host is in most of them, it may get a pattern of its own.
+- How much a position varies goes by how many pairs of uses have the same word there. A pattern's most typical command has the most used words, starting at the position that varies least.
 - A command can fit two patterns. Both offer its values, but only one counts it in its uses, and is found by its words. `a | b` doesn't fit the pattern of `a|b`.
 - A command that was used once, or never varied, is listed as a pattern with no gaps.
 - `--last` doesn't change how commands are folded. A pattern keeps its gaps and its spacing, even if its recent commands are all the same. It's listed if it counts a recent command in its uses, and not if one only fits it.

@@ -6,9 +6,6 @@ import ./pattern { Pattern }
 // A word at a position.
 data Cell { position: Size, text: List<u8> }
 
-// How many different commands have a cell, and how much they were used.
-data Tally { commands: Int = 0, usage: Usage = Usage {} }
-
 // Finds the patterns that a command might join, so that thousands of unrelated commands aren't all
 // compared with each other. Cells are numbered, since numbers are much quicker to compare.
 type Index {
@@ -118,37 +115,33 @@ pub fn typical_places(commands: [Command]) -> Map<List<u8>, Size> {
 }
 
 // A pattern's gaps go to the first words that differ, so this order decides what they are. It's a
-// dictionary's, starting at the position that varies least, with the commonest words first. So each
+// dictionary's, starting at the position that varies least, with the most used words first. So each
 // family's commands come together and open its own gaps, before a relative or an oddity can.
 fn typical_first(commands: [Command]) -> List<Command> {
   claim is_permutation(result, commands)
 
-  var tallies = Map<Cell, Tally>()
+  var usages = Map<Cell, Usage>()
   for counted in commands {
-    for cell in cells(counted) { tallies.get_or_insert(cell, Tally {}).add(counted) }
+    for cell in cells(counted) {
+      edit usage = usages.get_or_insert(cell, Usage {})
+      usage = usage.plus(counted.usage)
+    }
   }
 
-  positions = steadiest_first(tallies)
+  // No two words at one position tie, since no command was the latest use of both.
+  positions = steadiest_first(usages)
   commands.sorted_by(next => {
     own = cells(next)
-    (positions.map(position => tallies[own[position]].order()), next.usage.overall_order())
+    (positions.map(position => usages[own[position]].overall_order()), next.usage.overall_order())
   })
 }
 
-fn Tally.add(edit self, counted: Command) {
-  @commands += 1
-  @usage = @usage.plus(counted.usage)
-}
-
-// No two words at one position tie, since no command was the latest use of both.
-fn Tally.order(self) -> (Int, (Int, Int)) { (-@commands, @usage.overall_order()) }
-
-// Returns the positions at which the commands vary, by how many pairs of them agree there.
-fn steadiest_first(tallies: Map<Cell, Tally>) -> List<Size> {
+// Returns the positions at which the commands vary, by how many pairs of their uses agree there.
+fn steadiest_first(usages: Map<Cell, Usage>) -> List<Size> {
   var pairs = Map<Size, Int>(), varying = Set<Size>()
-  for cell, tally in tallies {
+  for cell, usage in usages {
     if pairs.has(cell.position) { varying.add(cell.position) }
-    pairs.get_or_insert(cell.position, 0) += tally.commands * tally.commands
+    pairs.get_or_insert(cell.position, 0) += usage.count * usage.count
   }
 
   varying.keys().sorted_by(position => (-pairs[position], position))

@@ -95,7 +95,11 @@ fn in_layout(layout: Str, family: Int, host: Str, file: Str) -> Text {
   layout.replace("FAMILY", "{family}").replace("HOST", host).replace("FILE", file)
 }
 
-test "a command that's typed with many hosts and files is one pattern, whichever were used most" (
+fn agreeing_pairs(uses: [Use], part: fn(Use) -> Int) -> Int {
+  uses.sum(one => uses.count(other => part(other) == part(one)))
+}
+
+test "a command that's typed with many hosts and files is one pattern, however they were paired" (
   uses: List<Use>,
 ) {
   layout = each(layouts)
@@ -107,6 +111,12 @@ test "a command that's typed with many hosts and files is one pattern, whichever
     for value in 0..8 { all_uses.push(Use { family, host: value, file: value }) }
   }
 
+  // Repeats can make a host or a file vary less than the family does. That's the next test's case,
+  // so such a history is tried without them.
+  steadiest =
+    max(agreeing_pairs(all_uses, use => use.host), agreeing_pairs(all_uses, use => use.file))
+  if steadiest >= agreeing_pairs(all_uses, use => use.family) { all_uses = Set.of(all_uses).keys() }
+
   history = all_uses.map(
     use => in_layout(layout, use.family, "host{use.host}", "file{use.file}").into_bytes()
   )
@@ -115,6 +125,21 @@ test "a command that's typed with many hosts and files is one pattern, whichever
   })
 
   expect outlines(history).sorted() == expected.sorted()
+}
+
+// README.md gives these limits, so change it too if a case here changes.
+test "a host that's in most of the uses gets a pattern of its own, and a near oddity opens a gap" {
+  var history = List<List<u8>>()
+  for family in 0..2 {
+    for value in 0..8 {
+      line = in_layout(layouts[0], family, "host{value}", "file{value}").into_bytes()
+      history.append(List.filled(if value == 0 { 100 } else { 1 }, line))
+    }
+  }
+
+  expect outlines(history)[0] == "200 scp -P _ -i _ file0 host0"
+  near = ["ssh a sudo cat x", "ssh b sudo cat y"].repeat(100) + ["ssh a sudo rm x"]
+  expect outlines(samples.entries(near)) == ["201 ssh _ sudo _ _"]
 }
 
 test "an oddity doesn't split a family, wherever it comes" {
