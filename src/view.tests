@@ -1,6 +1,7 @@
 // A Session runs the view with no terminal.
 import ./app { Answer }
 import ./catalog { Catalog }
+import ./history as history_file
 import ./samples { Sample }
 
 const down = "\x1b[B"
@@ -942,4 +943,34 @@ test "whichever past file and past host she picks, the top rows finish that job"
     install(file, host),
     is_new: not jobs.has((file, host)),
   )
+}
+
+fn Player.from_bash_file(file: Str, last: Size? = none) -> Player {
+  Player {
+    app: App.new(Catalog.new(history_file.parse(file, :bash), last)),
+    session: ui.Session.new((100, 24)),
+  }
+}
+
+fn timed(commands: [Text]) -> Text { commands.map(text => "#1700000001\n{text}\n").join("") }
+
+test "commands are two patterns if they differ in a here-document, or in a program between two" {
+  (text, first, second) = each(
+    ("\{ cat > a <<EOF\nwe don't\nEOF\n@ x\ncat > b <<EOF\nwe won't\nEOF\n}", "ls", "rm"),
+    ("cat > motd <<EOF\nhello @\nEOF", "bob", "al"),
+  )
+  commands: List<Text> = [text.replace("@", first), text.replace("@", second)]
+  var player = Player.from_bash_file(timed(commands))
+  expect player.counted_rows("") == commands.reversed().map(one => "1 {one.replace("\n", "↵")}")
+}
+
+test "a here-document keeps its indentation, and another's makes no combination used" {
+  var player = Player.from_bash_file(timed([
+    "cat > a.txt <<EOF\ndon't go\nEOF",
+    "cat > b.txt <<EOF\ndon't go\nEOF",
+    "cat > c.txt <<EOF\n  don't go\nEOF",
+  ]))
+  expect player.listed() == ["cat > ‹1› <<EOF↵don't go↵EOF", "cat > c.txt <<EOF↵  don't go↵EOF"]
+  expect player.counted_rows("").map(row => row.first_bytes(2)) == ["2 ", "1 "]
+  expect player.prints("\r{rewrite("c.txt")}\r\r", "cat > c.txt <<EOF\ndon't go\nEOF")
 }
