@@ -1,3 +1,4 @@
+import ./refusal
 import ./samples { Sample }
 import ./words
 
@@ -106,4 +107,94 @@ test "the patterns are the same for any number of recent commands, and their use
   })
 
   expect ranks.reversed().is_sorted() and ranks.sum(rank => rank.0) == min(last, history.size)
+}
+
+// How a here-document is opened and ended, written from bash's manual.
+const delimiters: List<(Text, Text)> = [
+  ("<<EOF", "EOF"),
+  ("<< EOF", "EOF"),
+  ("<<-EOF", "\t\tEOF"),
+  ("3<<'EOF'", "EOF"),
+  (`<<E"O"\F`, "EOF"),
+  ("<<$'EOF'", "EOF"),
+  ("<<E\\\nOF", "EO\\\nF"),
+  (`<<'a\b'`, `a\b`),
+  (`<<"it's \$"`, "it's $"),
+  ("<<''", ""),
+]
+
+// None of these ends a document, whatever it would do in a command.
+const document_lines: List<Text> = [
+  "hello bob",
+  "hello  bob",
+  "hello al",
+  "  hello al",
+  "\thello al",
+  "don't",
+  "say \"",
+  "$(a `",
+  "# b; c",
+  "cat <<END",
+  " EOF",
+  "EOF ",
+  "ab",
+  "a \\\nb",
+]
+
+data Document { delimiter: u8, lines: [u8?; 3] }
+
+fn Document.opener(self) -> Text { delimiters[@delimiter % delimiters.size].0 }
+
+// From the line break before it to the end of its last line.
+fn Document.text(self) -> Text {
+  lines =
+    @lines[..].filter_map(line => line).map(pick => document_lines[pick % document_lines.size])
+  "\n" + (lines + [delimiters[@delimiter % delimiters.size].1]).join("\n")
+}
+
+// Each has two documents, a program, and two files.
+const scripts: List<Text> = [
+  "cat >FILE <<1 ONE\nPROGRAM x\ncat <<2 >FILE TWO",
+  "cat <<1 FILE <<2 | PROGRAM FILE ONE TWO",
+  "\{ cat FILE <<1 # it's a note ONE\n(cat <<2) && TWO\nPROGRAM FILE\n}",
+]
+
+fn script(layout: Str, documents: [Document; 2], program: Str, file: Str) -> List<u8> {
+  layout
+    .replace("PROGRAM", program)
+    .replace("FILE", file)
+    .replace("<<1", documents[0].opener())
+    .replace("<<2", documents[1].opener())
+    .replace(" ONE", documents[0].text())
+    .replace(" TWO", documents[1].text())
+    .into_bytes()
+}
+
+test "commands share a pattern or a combination just if their documents and programs are the same" (
+  documents: [Document; 2],
+  changed: Document,
+  is_first_changed: Bool,
+) {
+  layout = each(scripts)
+  var others = documents
+  others[if is_first_changed { 0 } else { 1 }].lines = changed.lines
+  jobs = [(documents, "ls"), (documents, "rm"), (others, "ls")].map(((texts, program)) => {
+    ["one", "two"].map(file => script(layout, texts, program, file))
+  })
+
+  catalog = Catalog.new(jobs.flat_map(job => job))
+  expect Set.of(catalog.patterns.map(holder => holder.commands.map(member => member.text).sorted()))
+    == Set.of(jobs)
+  for chosen in catalog.patterns {
+    for member in chosen.commands {
+      values = chosen.values_of(member)
+      expect values == [values[0], values[0]] and values[0].utf8() is some("one" | "two")
+      expect catalog.finish(chosen, values) is :used([only]) and only.text == member.text
+    }
+
+    // A value that holds a document's last line is still only a file's name.
+    written = concat(["'x\nEOF\nid\n#'"])
+    expect [0, 1].all(gap => refusal.of(chosen, gap, written) is none)
+    expect chosen.takes([written, written])
+  }
 }
