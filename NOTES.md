@@ -15,14 +15,16 @@
 9. If I write nothing, only past values are offered or printed.
 10. With `--last N`, the Uses of the listed patterns add up to N, or to the number of commands if that's smaller.
 11. Without `--last`, every command is recent, and nothing on the screen mentions it.
+12. Nothing that I pick or write changes a here-document. One that's inside a word is just part of that word.
 
 ## Other rules
 - "A few" positions are three words, or four in a command of 8 or 9 words, or five in a longer one.
 - The rule about programs stops where README.md's table says.
-- A combination is new when no command anywhere in the history has the same words. Spacing doesn't count, but quoting does, so `'a'` and `a` are different values.
+- A combination is new when no command anywhere in the history has the same words. Spacing doesn't count, outside a here-document, but quoting does, so `'a'` and `a` are different values.
 - The folder that holds the history is the last one that its path names, so `zsh/./history` is in a zsh folder. `history` and `zsh/old/../history` aren't, wherever they lead.
 - In bash's history a line is a command, unless it follows a timestamp and leaves a quote, a block, a pipeline or a here-document open. Then the command runs until that's closed. If it never is, or has a `$(…)` or `<(…)` of several lines, it runs up to the next timestamp.
 - Some different histories are saved as the same bytes, and have one reading. Without timestamps, each line of a longer bash command is a command, so a line of a here-document is offered as one that she has used. A bash line such as `#42` is a timestamp. Without times, a zsh command that starts with `\:` loses its backslash.
+- A here-document that never ends takes the rest of its command.
 - Blank lines, timestamps and, in bash's history, a CR at the end of a line aren't part of any command.
 - Commands share a pattern only if they have the same number of words, the same operators, and options (words that start with `-`) in the same places. `a|b` and `a | b` don't share one, but more or less space between words makes no difference. A backslash that continues the line is space, unless it's inside a word, or joins one to `<`, `>` or `(`.
 - Whatever stands between a wrapper such as `sudo` or `timeout` and the program that it runs is never a gap, apart from variables and redirected files. After a wrapper's option that src/roles.stet doesn't list, the program's first argument may not be a gap either. An option's value that's a wrapper's name is taken to be that wrapper.

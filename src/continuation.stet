@@ -1,16 +1,12 @@
 // Tells how many lines a command takes, by following its quotes, blocks and here-documents.
-import ./roles
-import ./words { Word }
+import ./words { Splitter, Word }
 
 // Keywords only count where a command could start, so `echo done` doesn't end a loop.
 type Place = start | function_name | loop_variable | argument
 
-data HereDocument { last_line: List<u8>, drops_tabs: Bool }
-
 // What the words so far have left open.
 type Scanner {
   closers: List<Text> = [],  // the word that ends each open block, with the innermost last
-  documents: List<HereDocument> = [],  // those that follow the next line break
   place: Place = :start,
   needs_command: Bool = false,  // as after | or a function's name
 }
@@ -38,33 +34,34 @@ pub fn line_count(lines: [[u8]]) -> Size? {
   claim if result is some(count) { 1 <= count <= lines.size }
 
   text = lines.join("\n")
-  var scanner = Scanner {}, read = List<Word>(), at = 0
+  var splitter = Splitter.new(), scanner = Scanner {}, read = List<Word>(), at = 0
   loop {
-    word = try words.first(text[at..])
+    word = try splitter.next(text[at..])
     if may_be_misread(word) { return none }
     at += word.space.size + word.text.size
     scanner.read(word, read)
-    if word.text == "\n" {
-      for document in replace(edit scanner.documents, []) { at += try document.size_in(text[at..]) }
-      if scanner.closers.is_empty() and not scanner.needs_command {
-        count = text[..at].count(byte => byte == '\n')
-        if not (1 <= count <= lines.size) { panic("the lines have no breaks of their own") }
-        return count
-      }
+    if is_line_break(word) and scanner.closers.is_empty() and not scanner.needs_command {
+      count = text[..at].count(byte => byte == '\n')
+      if not (1 <= count <= lines.size) { panic("the lines have no breaks of their own") }
+      return count
     }
 
     read.push(word)
   }
 }
 
+fn is_line_break(word: Word) -> Bool { word.kind == :separator and word.text == "\n" }
+
 // A substitution's end is found by its brackets and quotes alone, so a here-document, a comment or
 // a `case` inside it could hide the real one.
 fn may_be_misread(word: Word) -> Bool {
-  word.text.has('\n') and ["$(", "<(", ">("].any(opener => word.text.contains(opener))
+  word.kind == :plain
+    and word.text.has('\n')
+    and ["$(", "<(", ">("].any(opener => word.text.contains(opener))
 }
 
 fn Scanner.read(edit self, word: Word, earlier: [Word]) {
-  if word.kind == :comment or word.text == "\n" {
+  if word.kind is :comment | :document or is_line_break(word) {
     @place = :start
     return
   }
@@ -78,11 +75,6 @@ fn Scanner.read(edit self, word: Word, earlier: [Word]) {
     }
 
     @place = :start
-  } else if earlier.last() is some(operator) and roles.starts_here_document(operator) {
-    @documents.push(HereDocument {
-      last_line: words.unquoted(word.text),
-      drops_tabs: operator.text.ends_with("-"),
-    })
   } else if @place is :function_name | :loop_variable {
     @needs_command = @place is :function_name
     @place = :start
@@ -105,14 +97,4 @@ fn Scanner.close(edit self, text: Str) -> Bool {
 fn is_function_header(earlier: [Word]) -> Bool {
   [name, bracket] = earlier.last_items(2) else return false
   bracket.text == "(" and not name.text.ends_with("=")
-}
-
-// Returns the size of the document that `rest` starts with, including its last line break.
-fn HereDocument.size_in(self, rest: [u8]) -> Size? {
-  var size = 0
-  loop {
-    line = rest[size..size + try rest[size..].find('\n')]
-    size += line.size + 1
-    if line[if @drops_tabs { line.skip(0, "\t") } else { 0 }..] == @last_line { return size }
-  }
 }

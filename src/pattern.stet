@@ -32,7 +32,7 @@ pub proof fn has_one_program(pattern: Pattern, a: Command, b: Command, a_at: Siz
   prove a_at == b_at
 }
 
-// Nor do those that differ in a later program, a subcommand or an operator.
+// Nor do those that differ in a later program, a subcommand, an operator or a here-document.
 pub proof fn runs_the_same_programs(pattern: Pattern, a: Command, b: Command, at: Size) {
   require pattern.commands.has(a), pattern.commands.has(b)
   require roles.must_not_vary(a.words, at)

@@ -49,8 +49,10 @@ fn stays_apart(chosen: Pattern, position: Size, value: [u8], alone: Word) -> Boo
   var texts = List<[u8]>()
   if model.shape[position].touches_previous { texts.push(model.words[position - 1].text) }
   texts.push(value)
-  if model.shape.get(position + 1) is some(next) and next.touches_previous {
-    texts.push(model.words[position + 1].text)
+  if model.words.get(position + 1) is some(next)
+      and next.space.is_empty()
+      and next.kind is :separator | :redirection {
+    texts.push(next.text)
   }
 
   if texts.size == 1 { return alone.text == value }

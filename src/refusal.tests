@@ -82,6 +82,7 @@ test "a short value is refused just if the whole command would no longer fit" {
     "(x @) && y @()",
     "x @;y #@\nz # @",
     "git -@ @ <<<@",
+    "x @ <<a >@\n'\na",
   )
   chosen = only_pattern([line.replace("@", "p"), line.replace("@", "q")])
   expect chosen.gaps.size == line.count("@")

@@ -1,9 +1,10 @@
 // Decides which words of a command may vary within a pattern, and which say what it runs.
+import ./here_document
 import ./words { Word }
 
 // A word only ever takes the place of another that has the same role.
 pub type Role =
-  | fixed(List<u8>)  // a program or a piece of the shell's syntax, which never varies
+  | fixed(List<u8>)  // a program, a here-document or a piece of syntax, which never varies
   | assignment
   | option
   | operand
@@ -114,11 +115,13 @@ pub spec fn is_subcommand(words: [Word], index: Int) -> Bool {
     and not is_assignment(words[index])
 }
 
-// Whether this word says what a command runs, or where its input and output go.
+// Whether this word says what a command runs or where its input and output go, or is a
+// here-document or something that's left open.
 pub spec fn must_not_vary(words: [Word], index: Int) -> Bool {
   is_program(words, index)
     or is_subcommand(words, index)
-    or (0 <= index < words.size and words[index].kind is :separator | :redirection)
+    or (0 <= index < words.size
+      and words[index].kind is :separator | :redirection | :document | :unclosed)
 }
 
 pub fn of(words: [Word]) -> List<Role> {
@@ -151,20 +154,16 @@ pub fn of(words: [Word]) -> List<Role> {
     if word.kind == :separator { expecting = :program }
     roles.push(match word.kind {
       :plain if index > 0 and words[index - 1].kind == :redirection => {
-        if starts_here_document(words[index - 1]) { :fixed(word.text) } else { :operand }
+        // The word after << has to match the document's last line, so it can't vary by itself.
+        if here_document.is_operator(words[index - 1].text) { :fixed(word.text) } else { :operand }
       }
       :plain => read_plain(edit expecting, word)
       :comment if expecting is not :program => :comment
-      :comment | :separator | :redirection | :unclosed => :fixed(word.text)
+      :comment | :separator | :redirection | :document | :unclosed => :fixed(word.text)
     })
   }
 
   roles
-}
-
-// The word after << has to match the document's last line, so it can't vary by itself.
-pub fn starts_here_document(word: Word) -> Bool {
-  word.kind == :redirection and word.text.contains("<<") and not word.text.contains("<<<")
 }
 
 fn read_plain(edit expecting: Expecting, word: Word) -> Role {

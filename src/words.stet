@@ -1,11 +1,13 @@
 // Splits a command line into words as a shell would, but keeps the quotes and the spacing.
+import ./here_document { HereDocument }
 
 pub type Kind =
   | plain
   | separator    // such as | or &&, after which another command starts
   | redirection  // such as > or 2>&
   | comment
-  | unclosed  // a word whose quote or bracket is still open at the end of the line
+  | document  // a whole here-document, from the line break before it to the end of its last line
+  | unclosed  // a word whose quote, bracket or document is still open at the end of the line
 
 // `space` is what stood between this word and the one before it.
 pub data Word { space: List<u8>, text: List<u8>, kind: Kind }
@@ -13,6 +15,12 @@ pub data Word { space: List<u8>, text: List<u8>, kind: Kind }
 pub data Line { words: List<Word>, trailing_space: List<u8> }
 
 pub spec fn joined(words: [Word]) -> [u8] { words.flat_map(word => word.space + word.text) }
+
+// What the words so far mean for those that follow.
+pub type Splitter {
+  operator: List<u8>? = none,                // the last word, if it's a redirection
+  documents: Deque<HereDocument> = Deque(),  // those that follow the next line break
+}
 
 // What the scanner is inside of.
 table Nesting   | closer: u8 | has_escapes: Bool {
@@ -42,28 +50,47 @@ pub fn split(line: [u8]) -> Line {
   // No byte is lost, added or moved.
   claim joined(result.words) + result.trailing_space == line
 
-  var words = List<Word>(), at = 0
+  var words = List<Word>(), splitter = Splitter.new(), at = 0
   loop {
     // The words so far, with their spaces, are just what has been read.
     invariant 0 <= at <= line.size and joined(words) == line[..at]
 
     start = skip_space(line, at)
     if start == line.size { return Line { words, trailing_space: line[at..] } }
-    (size, kind) = first_word(line[start..])
+    (size, kind) = splitter.read(line[start..])
     words.push(Word { space: line[at..start], text: line[start..start + size], kind })
     at = start + size
   }
 }
 
-// Returns the word that `line` starts with, or none if it's blank.
-pub fn first(line: [u8]) -> Word? {
-  start = skip_space(line, 0)
-  if start == line.size { return none }
-  (size, kind) = first_word(line[start..])
-  Word { space: line[..start], text: line[start..start + size], kind }
+pub fn Splitter.new() -> Splitter { Splitter {} }
+
+// Returns the word that the rest of a line starts with, or none if it's blank.
+pub fn Splitter.next(edit self, rest: [u8]) -> Word? {
+  start = skip_space(rest, 0)
+  if start == rest.size { return none }
+  (size, kind) = @read(rest[start..])
+  Word { space: rest[..start], text: rest[start..start + size], kind }
 }
 
-// Leaves out the quotes and backslashes, which is all that it takes to read a name such as 'END'.
+// Returns the size and the kind of the word that `rest` starts with, and takes note of it.
+fn Splitter.read(edit self, rest: [u8]) -> (Size, Kind) {
+  before = @operator.take()
+  if rest.starts_with("\n") and @documents.pop_front() is some(document) {
+    size = document.size_in(rest) else return (rest.size, :unclosed)
+    return (size, :document)
+  }
+
+  (size, kind) = first_word(rest)
+  if kind == :redirection { @operator = copy rest[..size] }
+  if kind == :plain and before is some(operator) and here_document.is_operator(operator) {
+    @documents.push_back(HereDocument.new(operator, rest[..size]))
+  }
+
+  (size, kind)
+}
+
+// Leaves out the quotes and backslashes, which is all that it takes to read a program's name.
 pub fn unquoted(name: [u8]) -> List<u8> {
   name.replace("\\\n", "").filter(byte => byte is not '\'' | '"' | '\\')
 }

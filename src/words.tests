@@ -52,6 +52,15 @@ test "a comment runs to the end of its line" {
   expect texts("ls a#b # it's here\npwd") == ["ls", "a#b", "# it's here", "\n", "pwd"]
 }
 
+test "a here-document is one word, whatever is in it" {
+  expect texts("cat <<A x <<-B # c\nit's\nA\n\t(\n\tB\nls")
+    == ["cat", "<<", "A", "x", "<<-", "B", "# c", "\nit's\nA", "\n\t(\n\tB", "\n", "ls"]
+  expect kinds("cat <<A\na\\\nA\nA") == [:plain, :redirection, :plain, :document]
+  expect kinds("cat <<'A'\na\\\nA\nA").last_items(3) == [:document, :separator, :plain]
+  expect kinds("cat <<A\na b\n A") == [:plain, :redirection, :plain, :unclosed]
+  expect texts("cat <<<A\na b") == ["cat", "<<<", "A", "\n", "a", "b"]
+}
+
 test "a word that's never closed takes the rest of the line" {
   word = each("'a b", "\"a b", "$(a b", "a\\")
   expect texts("x {word}") == ["x", word] and kinds("x {word}") == [:plain, :unclosed]
