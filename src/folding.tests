@@ -38,6 +38,12 @@ test "a subcommand that comes straight after its program keeps commands apart" {
   expect folded_pair("{start}{program} push a", "{start}{program} pull a").size == 2
 }
 
+test "the program after an array's element or an old arithmetic value keeps commands apart" {
+  variable = each("a[0]=1", "a[0]+=1", "a[i+1]+=1", "A=$[1 + 2]")
+  history = ["ls x", "ls y", "rm x"].map(rest => concat(["{variable} {rest}"]))
+  expect outlines(history) == ["2 {variable} ls _", "1 {variable} rm x"]
+}
+
 // NOTES.md and README.md give these limits, so change them too if a case here changes.
 test "the rule stops there, so other words that say what's done can be gaps" {
   (first, second, outline) = each(
