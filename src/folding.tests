@@ -248,3 +248,52 @@ test "lines that differ in any one program stay apart, and those that differ in 
     expect folded == [Set.of(history[2..]), Set.of(history[..2])]
   }
 }
+
+// The parts of a variable's setting, written from bash's manual.
+const subscripts: List<Text> = [
+  "",
+  "[0]",
+  "[i+1]",
+  "[i + 1]",
+  "[b[0]]",
+  "[(i|1) < 2]",
+  "[1<<2]",
+  `["]" x]`,
+  "[$(a b)]",
+  "\\\n",
+]
+
+const value_parts: List<Text> = [
+  "1",
+  "'a b'",
+  "$[1 + 2]",
+  "$[b[0] << (1)]",
+  `"$[1]"`,
+  "$((1 + 2))",
+  "$\{b:-c d}",
+  "[",
+  "]=",
+]
+
+// What can come before a variable.
+const openings: List<Text> = ["", "ls; ", "ls | ", "(", "if ", "! ", "time -p ", ">log ", "ls\n"]
+
+data Setting { subscript: u8, appends: Bool, has_list: Bool, value: [u8?; 2] }
+
+fn Setting.text(self) -> Text {
+  value = @value[..].filter_map(part => part).map(pick => value_parts[pick % value_parts.size])
+  operator = if @appends { "+=" } else { "=" }
+  list = if @has_list { "(b c)" } else { "" }
+  "a{subscripts[@subscript % subscripts.size]}{operator}{list}{value.join("")}"
+}
+
+test "whichever variables are set before a program, it keeps commands apart and its file doesn't" (
+  first: Setting,
+  second: Setting?,
+) {
+  start = "{each(openings)}{first.text()} {second?.text() else ""}"
+  history = ["ls x", "ls y", "rm x"].map(rest => concat(["{start} {rest}\nid"]))
+  folded = fold(command.all_distinct(history))
+  expect folded.map(one => one.commands.size) == [2, 1]
+  expect folded[0].values_of(folded[0].model()) == ["y".bytes]
+}
