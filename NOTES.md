@@ -49,6 +49,7 @@
 - In that line, all that's spelled out for one character is one character, as ↵ is, and keeps its bytes. That goes for one that I put in the filter before Tab too, unless I've taken part of it off. Typing `\xe9` gives those four characters.
 - A paste into the line loses the line breaks at its end. Its other line breaks and its tabs are kept.
 - Tabs and continued lines around a value are dropped as spaces are, and so are the spaces after a comment. A row that I leave unchanged keeps all its bytes.
+- A subscript, as in `a[i + 1]=2`, can only hold unquoted spaces and operators where bash would take a variable. Elsewhere that's several words.
 - A gap that holds a comment takes only a comment, which can have spaces. A redirected file can start with `-`, since it's no option. `'-n'` in quotes isn't one either.
 - If a value has one name twice and I change both in the same way, as from `web01:/web01/` to `web13:/web13/`, that's one rename.
 - A name's letters and digits are those of any script, and a letter with its accents is one character. Only the old name needs three characters.

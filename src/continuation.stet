@@ -70,9 +70,7 @@ fn Scanner.read(edit self, word: Word, earlier: [Word]) {
   @needs_command = text is "|" | "|&" | "||" | "&&"
   if word.kind == :separator {
     if text == "(" { @closers.push(")") }
-    if text == ")" {
-      @needs_command = @close(text) and is_function_header(earlier)
-    }
+    if text.starts_with(")") { @needs_command = @close(")") and is_function_header(earlier) }
 
     @place = :start
   } else if @place is :function_name | :loop_variable {

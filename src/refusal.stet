@@ -24,7 +24,7 @@ pub fn of(chosen: Pattern, gap: Size, value: [u8]) -> Refusal? {
   model = chosen.model()
   position = chosen.gaps[gap]
   role = model.shape[position].role
-  parts = words.split(value).words
+  parts = words.split(value, model.words[position].place).words
   if parts.is_empty() { return :empty }
   if parts.any(part => part.kind == :unclosed) { return :unclosed }
   if parts.any(part => part.kind is :separator | :redirection) { return :operator }
@@ -49,12 +49,14 @@ fn stays_apart(chosen: Pattern, position: Size, value: [u8], alone: Word) -> Boo
   var texts = List<[u8]>()
   if model.shape[position].touches_previous { texts.push(model.words[position - 1].text) }
   texts.push(value)
+
+  var line = concat(texts)
   if model.words.get(position + 1) is some(next)
       and next.space.is_empty()
       and next.kind is :separator | :redirection {
-    texts.push(next.text)
+    line.extend(next.text)
   }
 
-  if texts.size == 1 { return alone.text == value }
-  words.split(concat(texts)).words.map(word => word.text[..]) == texts
+  if line.size == value.size { return alone.text == value }
+  words.split(line, alone.place).words.first_items(texts.size).map(word => word.text[..]) == texts
 }

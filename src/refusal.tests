@@ -13,6 +13,9 @@ test "each kind of refusal has its own reason" {
     (0, "TZ=UTC", none),
     (0, "rm", :not_a_variable),
     (0, "a.b=1", :not_a_variable),
+    (0, "a[i + 1]+=$[1 + 2]", none),
+    (0, "a[0][1]=1", :not_a_variable),
+    (0, "a[0=1", :unclosed),
     (1, "--key=2", none),
     (1, "r", :not_an_option),
     (2, "", :empty),
@@ -21,6 +24,7 @@ test "each kind of refusal has its own reason" {
     (2, "a;reboot", :operator),
     (2, "a\nreboot", :operator),
     (2, "a>b", :operator),
+    (2, "a[;reboot;]=1", :operator),
     (2, "'a", :unclosed),
     (2, `a\`, :unclosed),
     (2, "$(a", :unclosed),
@@ -65,6 +69,8 @@ const pieces: List<Text> = [
   "&",
   "-",
   "A=",
+  "a[",
+  "]=",
   "\{a}",
   "<(a)",
 ]
@@ -82,6 +88,7 @@ test "a short value is refused just if the whole command would no longer fit" {
     "(x @) && y @()",
     "x @;y #@\nz # @",
     "git -@ @ <<<@",
+    "a=(b @)c A=@ x",
     "x @ <<a >@\n'\na",
   )
   chosen = only_pattern([line.replace("@", "p"), line.replace("@", "q")])

@@ -1,6 +1,6 @@
 // Decides which words of a command may vary within a pattern, and which say what it runs.
 import ./here_document
-import ./words { Word }
+import ./words { Word, is_keyword }
 
 // A word only ever takes the place of another that has the same role.
 pub type Role =
@@ -34,21 +34,11 @@ table Wrapper | flags: Str {
   xargs       | "-0 -r -t"
 }
 
-// A command follows each of these.
-const keywords = "if then elif else while until do ! \{"
-
 const programs_with_subcommands =
   "git docker podman kubectl helm terraform apt apt-get dnf yum brew npm pip pip3 cargo go"
 
 // Whether the word sets a variable, as LANG=C does.
-pub fn is_assignment(word: Word) -> Bool {
-  name_size = word.text.skip(0, words.name_bytes)
-  rest = word.text[name_size..]
-  word.kind == :plain
-    and name_size > 0
-    and not word.text[0].is_digit()
-    and (rest.starts_with("=") or rest.starts_with("+="))
-}
+pub fn is_assignment(word: Word) -> Bool { word.kind == :plain and words.sets_variable(word.text) }
 
 // Whether the command starts with this word, once any variables have been set.
 pub spec fn is_start(words: [Word], index: Int) -> Bool {
@@ -82,7 +72,7 @@ spec fn awaits_program(words: [Word], index: Int) -> Bool {
   before = words[index - 1]
   before.kind == :separator
     or (awaits_program(words, index - 1)
-      and (is_preparation(words, index - 1) or is_among(keywords, before.text)))
+      and (is_preparation(words, index - 1) or is_keyword(before.text)))
 }
 
 // The same for the program that a wrapper runs, which can follow its options and other wrappers.
@@ -192,7 +182,7 @@ fn read_plain(edit expecting: Expecting, word: Word) -> Role {
 
 fn after_program(path: [u8]) -> Expecting {
   if wrapper_named(path) is some(wrapper) { return :wrapped(wrapper) }
-  if is_among(keywords, path) { return :program }
+  if is_keyword(path) { return :program }
   if has_subcommands(path) { :subcommand } else { :argument }
 }
 

@@ -9,16 +9,26 @@ pub type Kind =
   | document  // a whole here-document, from the line break before it to the end of its last line
   | unclosed  // a word whose quote, bracket or document is still open at the end of the line
 
+// Where a word stands. Anywhere but in an argument, a subscript can hold spaces and operators, as
+// in a[i + 1]=2. No gap's value may change a later word's place, so a keyword that could be in a
+// gap, as in `for x do`, doesn't count.
+pub type Place = start | after_time | after_variable | argument
+
 // `space` is what stood between this word and the one before it.
-pub data Word { space: List<u8>, text: List<u8>, kind: Kind }
+pub data Word { space: List<u8>, text: List<u8>, kind: Kind, place: Place }
 
 pub data Line { words: List<Word>, trailing_space: List<u8> }
 
 pub spec fn joined(words: [Word]) -> [u8] { words.flat_map(word => word.space + word.text) }
 
+// What a ( that's a word by itself begins. A list is a variable's value, as in a=(b c).
+type Bracket = subshell | list
+
 // What the words so far mean for those that follow.
 pub type Splitter {
-  operator: List<u8>? = none,                // the last word, if it's a redirection
+  place: Place,  // of the next word, unless that's in a list or follows a redirection
+  operator: List<u8>? = none,  // the last word, if it's a redirection
+  brackets: List<Bracket> = [],  // those that are open, with the innermost last
   documents: Deque<HereDocument> = Deque(),  // those that follow the next line break
 }
 
@@ -30,6 +40,7 @@ table Nesting   | closer: u8 | has_escapes: Bool {
   backticks     | '`'        | true
   parentheses   | ')'        | true
   braces        | '}'        | true
+  brackets      | ']'        | true
 }
 
 // In both lists, an operator comes before any that it starts with.
@@ -39,55 +50,142 @@ const redirections: List<Text> = [
   "&>>", "&>", "<<<", "<<-", "<<", "<&", "<>", "<", ">>", ">&", ">|", ">",
 ]
 
+// A command follows each of these.
+const keywords: List<Text> = ["if", "then", "elif", "else", "while", "until", "do", "!", "\{"]
+
 const digits = ascii_set("0123456789")
-pub const name_bytes = ascii_set_where(c => c is 'a'..='z' | 'A'..='Z' | '0'..='9' | '_')
+const name_bytes = ascii_set_where(c => c is 'a'..='z' | 'A'..='Z' | '0'..='9' | '_')
 const word_breaks = ascii_set(" \t\n|&;()<>")
 
 // Wherever they stand, these bytes open, close and end nothing.
 const ordinary = ascii_set_where(c => c is 'a'..='z' | 'A'..='Z' | '+'..=':' | '=' | '@' | '_')
 
-pub fn split(line: [u8]) -> Line {
+// `place` is where the line's first word stands.
+pub fn split(line: [u8], place: Place = :start) -> Line {
   // No byte is lost, added or moved.
   claim joined(result.words) + result.trailing_space == line
 
-  var words = List<Word>(), splitter = Splitter.new(), at = 0
+  var words = List<Word>(), splitter = Splitter { place }, at = 0
   loop {
     // The words so far, with their spaces, are just what has been read.
     invariant 0 <= at <= line.size and joined(words) == line[..at]
 
     start = skip_space(line, at)
     if start == line.size { return Line { words, trailing_space: line[at..] } }
-    (size, kind) = splitter.read(line[start..])
-    words.push(Word { space: line[at..start], text: line[start..start + size], kind })
+    (size, kind, stands) = splitter.read(line[start..])
+    words.push(Word {
+      space: line[at..start],
+      text: line[start..start + size],
+      kind,
+      place: stands,
+    })
+
     at = start + size
   }
 }
 
-pub fn Splitter.new() -> Splitter { Splitter {} }
+pub fn Splitter.new() -> Splitter { Splitter { place: :start } }
 
 // Returns the word that the rest of a line starts with, or none if it's blank.
 pub fn Splitter.next(edit self, rest: [u8]) -> Word? {
   start = skip_space(rest, 0)
   if start == rest.size { return none }
-  (size, kind) = @read(rest[start..])
-  Word { space: rest[..start], text: rest[start..start + size], kind }
+  (size, kind, place) = @read(rest[start..])
+  Word { space: rest[..start], text: rest[start..start + size], kind, place }
 }
 
-// Returns the size and the kind of the word that `rest` starts with, and takes note of it.
-fn Splitter.read(edit self, rest: [u8]) -> (Size, Kind) {
-  before = @operator.take()
+// Returns the size, kind and place of the word that `rest` starts with, and takes note of it.
+fn Splitter.read(edit self, rest: [u8]) -> (Size, Kind, Place) {
+  redirection = @operator.take()
+  place = if redirection is none and @holds_commands() { @place } else { :argument }
+  (size, kind) = @read_word(rest, place, redirection) else (rest.size, :unclosed)
+  (size, kind, place)
+}
+
+// Returns none if the word is never closed.
+fn Splitter.read_word(
+  edit self,
+  rest: [u8],
+  place: Place,
+  redirection: List<u8>?,
+) -> (Size, Kind)? {
   if rest.starts_with("\n") and @documents.pop_front() is some(document) {
-    size = document.size_in(rest) else return (rest.size, :unclosed)
-    return (size, :document)
+    return (try document.size_in(rest), :document)
   }
 
-  (size, kind) = first_word(rest)
-  if kind == :redirection { @operator = copy rest[..size] }
-  if kind == :plain and before is some(operator) and here_document.is_operator(operator) {
-    @documents.push_back(HereDocument.new(operator, rest[..size]))
+  if rest.starts_with("#") { return (rest.find_or_end('\n'), :comment) }
+  if redirection_size(rest) is some(size) {
+    @operator = copy rest[..size]
+
+    // bash only looks for a subscript after a redirection if no variable came first.
+    if @place == :after_variable { @place = :argument }
+    return (size, :redirection)
   }
 
-  (size, kind)
+  if leading(separators, rest) is some(size) {
+    return (try @read_separator(rest, size), :separator)
+  }
+
+  head = if place == :argument { Head {} } else { try head_of(rest) }
+  text = rest[..try plain_size(rest, head.subscript_end)]
+  if redirection is not some(operator) {
+    @place = if head.sets_variable { :after_variable } else { place_after(place, text) }
+  } else if here_document.is_operator(operator) and @holds_commands() {
+    @documents.push_back(HereDocument.new(operator, text))
+  }
+
+  (text.size, :plain)
+}
+
+// Returns the separator's size. What touches the end of a list goes with it, since that's still the
+// variable's value and not the program.
+fn Splitter.read_separator(edit self, rest: [u8], size: Size) -> Size? {
+  if rest.starts_with("(") {
+    @brackets.push(if @place == :after_variable { :list } else { :subshell })
+  } else if rest.starts_with(")") and @brackets.pop() == :list {
+    @place = :after_variable
+    return plain_size(rest, size)
+  }
+
+  @place = :start
+  size
+}
+
+fn Splitter.holds_commands(self) -> Bool { @brackets.last() != :list }
+
+// Returns the place that follows a plain word that sets no variable.
+fn place_after(place: Place, word: [u8]) -> Place {
+  match place {
+    :start | :after_time if is_keyword(word) => :start
+    :start | :after_time if word == "time" => :after_time
+    :after_time if word == "-p" or word == "--" => :after_time
+    else => :argument
+  }
+}
+
+pub fn is_keyword(word: [u8]) -> Bool { keywords.any(keyword => keyword.bytes == word) }
+
+// Whether the word has the form of LANG=C or a[0]+=1.
+pub fn sets_variable(word: [u8]) -> Bool { head_of(word)?.sets_variable == true }
+
+// How a word starts, if it stands where a variable can be set.
+data Head { sets_variable: Bool = false, subscript_end: Size = 0 }
+
+// Returns none if there's a subscript that's never closed.
+fn head_of(rest: [u8]) -> Head? {
+  if rest.first() is not some('a'..='z' | 'A'..='Z' | '_') { return Head {} }
+
+  var at = 0, subscript_end = 0
+  while rest.get(at) is some(byte) and name_bytes.has(byte) {
+    at = skip_joins(rest, rest.skip(at, name_bytes))
+  }
+
+  if rest.get(at) == '[' {
+    subscript_end = at + 1 + try closed_size(rest[at + 1..], :brackets)
+    at = skip_joins(rest, subscript_end)
+  }
+
+  Head { sets_variable: rest[at..] is ['=', ..] | ['+', '=', ..], subscript_end }
 }
 
 // Leaves out the quotes and backslashes, which is all that it takes to read a program's name.
@@ -97,7 +195,7 @@ pub fn unquoted(name: [u8]) -> List<u8> {
 
 // Leaves out the unquoted space at each end, even after a comment.
 pub fn trim(line: [u8]) -> [u8] {
-  parts = split(line)
+  parts = split(line, :argument)
   last = parts.words.last() else return line[..0]
   inner = line[parts.words[0].space.size..line.size - parts.trailing_space.size]
   if last.kind == :comment { inner.trim_end() } else { inner }
@@ -124,21 +222,19 @@ fn skip_space(line: [u8], from: Size) -> Size {
   at
 }
 
-// Returns the size and the kind of the word that `rest` starts with.
-fn first_word(rest: [u8]) -> (Size, Kind) {
-  if rest.starts_with("#") { return (rest.find_or_end('\n'), :comment) }
+// Skips continued lines, which the shell leaves out even in the middle of a word.
+fn skip_joins(line: [u8], from: Size) -> Size {
+  var at = from
+  while line[at..].starts_with("\\\n") { at += 2 }
+  at
+}
 
+fn redirection_size(rest: [u8]) -> Size? {
   descriptor = descriptor_size(rest)
-  if opening(rest[descriptor..], none) is none {
-    if leading(redirections, rest[descriptor..]) is some(size)
-        and (descriptor == 0 or rest[descriptor] != '&') {
-      return (descriptor + size, :redirection)
-    }
-
-    if leading(separators, rest) is some(size) { return (size, :separator) }
-  }
-
-  if plain_size(rest) is some(size) { (size, :plain) } else { (rest.size, :unclosed) }
+  operator = rest[descriptor..]
+  if opening(operator, none) is not none { return none }
+  if descriptor > 0 and operator.starts_with("&") { return none }
+  descriptor + try leading(redirections, operator)
 }
 
 // A file descriptor's number or variable belongs to its redirection, as in 2> and {log}>.
@@ -153,26 +249,19 @@ fn leading(operators: [Text], rest: [u8]) -> Size? {
   operators.first_where(operator => rest.starts_with(operator))?.size
 }
 
-// Returns the size of the plain word that `rest` starts with, or none if it's never closed.
-fn plain_size(rest: [u8]) -> Size? {
-  var open = List<Nesting>(), at = 0, end = 0
-  while at < rest.size {
-    inside: Nesting? = open.last()
-    if inside is none and rest[at..].starts_with("\\\n") {
-      at += 2
-      continue
-    }
-
-    if rest[at] == '\\' and (inside?.has_escapes else true) {
+// Returns the size of the plain word that `rest` starts with, or none if it's never closed. The
+// first `known` bytes are part of it.
+fn plain_size(rest: [u8], known: Size) -> Size? {
+  var at = known, end = known
+  loop {
+    at = skip_joins(rest, at)
+    byte = rest.get(at) else break
+    if byte == '\\' {
       if at + 1 == rest.size { return none }
       at += 2
-    } else if inside?.closer == rest[at] {
-      _ = open.pop()
-      at += 1
-    } else if opening(rest[at..], inside) is some((size, nesting)) {
-      open.push(nesting)
-      at += size
-    } else if inside is none and word_breaks.has(rest[at]) {
+    } else if opening(rest[at..], none) is some((size, nesting)) {
+      at += size + try closed_size(rest[at + size..], nesting)
+    } else if word_breaks.has(byte) {
       break
     } else {
       at = rest.skip(at + 1, ordinary)
@@ -181,11 +270,32 @@ fn plain_size(rest: [u8]) -> Size? {
     end = at
   }
 
-  if not open.is_empty() { return none }
-
   // Continued lines after the word are space, unless the shell could join it to what follows, as in
   // 2> and $(.
   if rest.get(at) is some('<' | '>' | '(') { at } else { end }
+}
+
+// `rest` follows an opening quote or bracket. Returns the size up to and including what closes
+// that, or none if nothing does.
+fn closed_size(rest: [u8], outermost: Nesting) -> Size? {
+  var open: List<Nesting> = [outermost]
+  var at = 0
+  while open.last() is some(inside) {
+    byte = try rest.get(at)
+    if byte == '\\' and inside.has_escapes {
+      at += 2
+    } else if byte == inside.closer {
+      _ = open.pop()
+      at += 1
+    } else if opening(rest[at..], inside) is some((size, nesting)) {
+      open.push(nesting)
+      at += size
+    } else {
+      at = rest.skip(at + 1, ordinary)
+    }
+  }
+
+  at
 }
 
 // If `rest` starts with a quote or a bracket that counts here, returns its size and what it opens.
@@ -194,6 +304,7 @@ fn opening(rest: [u8], inside: Nesting?) -> (Size, Nesting)? {
   match rest {
     ['$', '(', ..] => (2, :parentheses)
     ['$', '{', ..] => (2, :braces)
+    ['$', '[', ..] => (2, :brackets)
     ['`', ..] => (1, :backticks)
     _ if inside == :double_quotes => none
     ['$', '\'', ..] => (2, :dollar_quotes)
@@ -201,6 +312,7 @@ fn opening(rest: [u8], inside: Nesting?) -> (Size, Nesting)? {
     ['"', ..] => (1, :double_quotes)
     ['<' | '>', '(', ..] if inside is none => (2, :parentheses)
     ['(', ..] if inside == :parentheses => (1, :parentheses)
+    ['[', ..] if inside == :brackets => (1, :brackets)
     else => none
   }
 }

@@ -7,8 +7,8 @@ fn kinds(line: Str) -> List<Kind> { split(line).words.map(word => word.kind) }
 test "blanks separate words, and are kept" {
   expect split(" ls \t-l  ") == Line {
     words: [
-      Word { space: " ".bytes, text: "ls".bytes, kind: :plain },
-      Word { space: " \t".bytes, text: "-l".bytes, kind: :plain },
+      Word { space: " ".bytes, text: "ls".bytes, kind: :plain, place: :start },
+      Word { space: " \t".bytes, text: "-l".bytes, kind: :plain, place: :argument },
     ],
     trailing_space: "  ".bytes,
   }
@@ -31,12 +31,20 @@ test "a substitution is part of its word" {
     `"$(echo "a b")"`,
     `$((1 + (2 * 3)))`,
     `${name:-a b}.txt`,
+    `$[a[0] + 1]`,
     `<(sort a | uniq)`,
     `2>(tee log)`,
     "`ls -l`",
     `'$('`,
   )
   expect texts("x {word} y") == ["x", word, "y"]
+}
+
+test "a subscript only holds a word together where a variable can be set" {
+  expect texts("a[b c]=1 d[;]=2 e f[g h]=3") == ["a[b c]=1", "d[;]=2", "e", "f[g", "h]=3"]
+  expect texts(">a[b c[d e]=1") == [">", "a[b", "c[d e]=1"]
+  expect texts("A=1 >f a[;]=1") == ["A=1", ">", "f", "a[", ";", "]=1"]
+  expect texts("a=(b[ c)d e") == ["a=", "(", "b[", "c", ")d", "e"]
 }
 
 test "operators are words, with or without spaces around them" {
