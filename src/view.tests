@@ -974,3 +974,23 @@ test "a here-document keeps its indentation, and another's makes no combination 
   expect player.counted_rows("").map(row => row.first_bytes(2)) == ["2 ", "1 "]
   expect player.prints("\r{rewrite("c.txt")}\r\r", "cat > c.txt <<EOF\ndon't go\nEOF")
 }
+
+test "a finished command doesn't swallow the untimed commands after it" {
+  first = each(
+    "ops=(select insert update)",
+    "(( mask = 1 << 4 ))",
+    "for ((i=1; i<256; i<<=1)); do echo $i; done",
+    `echo $$'a\'`,
+  )
+  file = "#1700000001\n{first}\nid\nuptime\n"
+  var player = Player.from_bash_file(file), latest = Player.from_bash_file(file, last: 1)
+  expect player.counted_rows("") == ["1 uptime", "1 id", "1 {first}"]
+  expect latest.counted_rows("") == ["1 uptime"]
+}
+
+test "a value is refused if a process id or a comment leaves it open, and its lookalike is taken" {
+  (open, closed) = each((`$$'a\' b'`, `$'a\' b'`), ("$(echo #)", "$(echo a#b)"))
+  var player = Player.at_first_gap(cats, (100, 24))
+  expect player.press(rewrite("{open}\r")).contains("left open")
+  expect player.prints(rewrite("{closed}\r\r"), "cat {closed} | wc -l")
+}
