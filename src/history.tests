@@ -206,6 +206,19 @@ const bash_simple: List<Text> = [
   "ls \\\n  -l",
   "x=(a\nb)",
   "[[ -f a\n]]",
+  "ops=(select if \{ case)",
+  "local -a ops=(a\nfor [[\n)",
+  "(( a = 1 << (4 << if) ))",
+  "(( a <<=\nselect ))",
+  "ls @(if|case)",
+  "[[ a && for =~ (if|b) ]]",
+  "a=1; a[1 << 2]=1",
+  `echo $$'a\' "$${" $[1 << 2] $((16#f << 1))`,
+  "echo $(ls # it's )\n)",
+  "echo \"$(cat <<'END'\n1) it's\nEND\n)\"",
+  "echo $(cat <<END\na\nEND)",
+  "echo $(case a in a)\nls;; esac)",
+  "cat <<'a\\b' &&\nab\na\\b\nls",
 ]
 
 // The inner command takes the place of the _.
@@ -230,6 +243,11 @@ const bash_frames: List<Text> = [
   "case $x in\na) _;;\n(done) ls;;\nesac",
   "cat <<END &&\nit's (\n\nEND\n_",
   "\{ _; } <<'A' <<-B |\n\tA\nA\n\tdone\n\tB\nwc",
+  "for ((i=1; i<9; i<<=1)); do _; done",
+  "for x in a; \{ _; }",
+  "coproc W \{\n_\n}",
+  "case a in if) :;; a|esac)\n_;;\nselect|b) :;; esac",
+  "x=$(\n_\n)",
 ]
 
 fn BashEntry.command(self) -> Text {

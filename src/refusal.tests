@@ -113,3 +113,43 @@ test "so is a drawn value in a drawn pattern, and a past value never is" (
     }
   }
 }
+
+// Words that bash reads as closed, though a scan for quotes and brackets alone wouldn't.
+const closed_words: List<Text> = [
+  `$$'a\'`,
+  `$$$'a\' b'`,
+  `"$${"`,
+  "$(echo a#b $# $(a)#b ''#b)",
+  "$((16#f << 1))",
+  "$( ((a << 1)) )",
+  "$[a[0] + 1]",
+  "$\\\n\{a:-b c}",
+]
+
+// The inner word takes the place of the _. Each ends with what closes it.
+const word_frames: List<Text> = [
+  "$(echo _)",
+  `"$(echo _)"`,
+  "$\{a:-_}",
+  "$(echo _ # it's )\n)",
+  "$(#)\necho _;#)\n)",
+  "$(cat _ <<E\nit's )\nE\n)",
+  "$(case _ in a) :;; (b) :;; esac)",
+  "$(cat <(echo _ #)\n))",
+]
+
+test "a value is taken once all its quotes and brackets are closed, and no sooner" (
+  inner: u8,
+  frames: [u8?; 3],
+) {
+  var value = closed_words[inner % closed_words.size]
+  for pick in frames[..].filter_map(frame => frame) {
+    value = word_frames[pick % word_frames.size].replace("_", value)
+  }
+
+  chosen = only_pattern(["cat a | wc", "cat b | wc"])
+  expect of(chosen, 0, value) is none
+
+  // Each has opened its outermost quote or bracket within four bytes.
+  for end in 4..value.size { expect of(chosen, 0, value.bytes[..end]) == :unclosed }
+}

@@ -39,7 +39,19 @@ untimed = {b"eight": b": eight", b"nine": b"true nine"}
 run_session(timed, HISTTIMEFORMAT="%s")
 run_session(untimed)
 
-for word, command in (timed | untimed).items():
+# Each of these looks open, and has an untimed command after it.
+finished = {
+    b"insert": b"ops=(select insert update)",
+    b"mask": b"(( mask = 1 << 4 ))",
+    b"256": b"for ((i=1; i<256; i<<=1)); do echo $i; done",
+    b"pid": b"echo $$'pid\\'",
+    b"note2": b"echo \"$(cat <<END\n1) it's note2\nEND\n)\"",
+}
+for word, command in finished.items():
+    run_session({word: command}, HISTTIMEFORMAT="%s")
+    run_session(untimed)
+
+for word, command in (timed | untimed | finished).items():
     picker = Picker("history")
     picker.press(b"", until=b"Filter")
     result = picker.finish(word + b"\r\r")
