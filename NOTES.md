@@ -22,7 +22,6 @@
 - The rule about programs stops where README.md's table says.
 - A combination is new when no command anywhere in the history has the same words. Spacing doesn't count, outside a here-document, but quoting does, so `'a'` and `a` are different values.
 - The folder that holds the history is the last one that its path names, so `zsh/./history` is in a zsh folder. `history` and `zsh/old/../history` aren't, wherever they lead.
-- In bash's history a line is a command, unless it follows a timestamp and leaves a quote, a block, a pipeline or a here-document open. Then the command runs until that's closed. If it never is, or has a `$(…)` or `<(…)` of several lines, it runs up to the next timestamp.
 - Some different histories are saved as the same bytes, and have one reading. Without timestamps, each line of a longer bash command is a command, so a line of a here-document is offered as one that she has used. A bash line such as `#42` is a timestamp. Without times, a zsh command that starts with `\:` loses its backslash.
 - A here-document that never ends takes the rest of its command.
 - Blank lines, timestamps and, in bash's history, a CR at the end of a line aren't part of any command.

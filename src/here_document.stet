@@ -47,7 +47,7 @@ fn without_quotes(word: [u8]) -> List<u8> {
 
 // `rest` starts with the line break before the document. Returns the size up to the end of its last
 // line, or none if that never comes.
-pub fn HereDocument.size_in(self, rest: [u8]) -> Size? {
+pub fn HereDocument.size_in(self, rest: [u8], is_in_substitution: Bool) -> Size? {
   var end = 0
   while end < rest.size {
     start = end + 1
@@ -55,6 +55,13 @@ pub fn HereDocument.size_in(self, rest: [u8]) -> Size? {
     line = rest[start..end].replace("\\\n", "")
     indent = if @drops_tabs { line.skip(0, "\t") } else { 0 }
     if line == @last_line or line[indent..] == @last_line { return end }
+
+    // A substitution's closing bracket can be on the last line, as in END).
+    if is_in_substitution
+        and rest[start + indent..end].strip_prefix(@last_line) is some(after)
+        and after.has(')') {
+      return end - after.size
+    }
   }
 
   none

@@ -39,7 +39,7 @@ test "a command's later lines are found, and an untimed neighbor isn't taken for
   expect parsed("#1\n{command}\npwd\n") == [command, "pwd"]
 }
 
-test "a command whose end can't be told runs up to the next timestamp" {
+test "a command that's never closed, or only on its last line, runs up to the next timestamp" {
   command = each(
     "echo 'a\nls",
     "if ls\nthen ls",
@@ -48,6 +48,27 @@ test "a command whose end can't be told runs up to the next timestamp" {
     "wc <(ls\n# a)\n)",
   )
   expect parsed("#1\n{command}\n\n#2\nid\n") == [command, "id"]
+}
+
+// README.md gives these limits, so change it too if a case here changes.
+test "some rare forms are still joined to the untimed commands after them" {
+  command = each(
+    "ls !(a|#b)",
+    "[[ a =~ (a|b)# ]]",
+    "ls @()",
+    "case a in esac",
+    "for x do a[1<<2]=1; done",
+    "function f \{ a[1<<2]=1; }",
+    "local a=([1<<2]=b)",
+    "cat <<$'\\x41'\nb\nA",
+    "x=$(cat <<A)\nb\nA",
+  )
+  expect parsed("#1\n{command}\nid\n") == ["{command}\nid"]
+}
+
+test "and some are still cut up" {
+  command = each("((case a in a) :;; b)\nls;; esac) )", "cat <\\\n<A\nb\nA", "coproc a[1\n2]=3 ls")
+  expect parsed("#1\n{command}\n").size > 1
 }
 
 test "a line that looks like a timestamp is one, even inside a command" {
@@ -207,7 +228,7 @@ const bash_simple: List<Text> = [
   "x=(a\nb)",
   "[[ -f a\n]]",
   "ops=(select if \{ case)",
-  "local -a ops=(a\nfor [[\n)",
+  "local -a ops=(a\nfor while\n)",
   "(( a = 1 << (4 << if) ))",
   "(( a <<=\nselect ))",
   "ls @(if|case)",
@@ -254,7 +275,11 @@ fn BashEntry.command(self) -> Text {
   var command = bash_simple[@simple % bash_simple.size]
   for frame in @frames {
     if frame is some(pick) {
-      command = bash_frames[pick % bash_frames.size].replace("_", command)
+      outer = bash_frames[pick % bash_frames.size]
+
+      // bash would read (( as arithmetic, in which a document or a `case` upsets the brackets.
+      needs_space = outer == "(_)" and command.starts_with("(") and command.has('\n')
+      command = outer.replace("_", if needs_space { " {command}" } else { command })
     }
   }
 

@@ -28,6 +28,7 @@ test "each kind of refusal has its own reason" {
     (2, "'a", :unclosed),
     (2, `a\`, :unclosed),
     (2, "$(a", :unclosed),
+    (2, "$(cat <<END)", :unclosed),
     (2, "#a", :comment),
     (2, "a #b", :comment),
     (2, "a#b", none),

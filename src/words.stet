@@ -1,4 +1,5 @@
 // Splits a command line into words as a shell would, but keeps the quotes and the spacing.
+import ./continuation
 import ./here_document { HereDocument }
 
 pub type Kind =
@@ -21,13 +22,19 @@ pub data Line { words: List<Word>, trailing_space: List<u8> }
 
 pub spec fn joined(words: [Word]) -> [u8] { words.flat_map(word => word.space + word.text) }
 
-// What a ( that's a word by itself begins. A list is a variable's value, as in a=(b c).
-type Bracket = subshell | list
+// What a ( that's a word by itself begins.
+type Bracket =
+  | subshell
+  | list  // a variable's value, as in a=(b c)
+  // The second of ((, or one inside that. It has how many documents were waiting before it.
+  | arithmetic(Size)
 
 // What the words so far mean for those that follow.
 pub type Splitter {
-  place: Place,  // of the next word, unless that's in a list or follows a redirection
+  place: Place,  // of the next word, if that's among commands and follows no redirection
+  depth: Size = 0,  // how many substitutions the words are inside of
   operator: List<u8>? = none,  // the last word, if it's a redirection
+  is_bracket_doubled: Bool = false,  // whether the last word is the first of ((
   brackets: List<Bracket> = [],  // those that are open, with the innermost last
   documents: Deque<HereDocument> = Deque(),  // those that follow the next line break
 }
@@ -38,6 +45,7 @@ table Nesting   | closer: u8 | has_escapes: Bool {
   dollar_quotes | '\''       | true
   double_quotes | '"'        | true
   backticks     | '`'        | true
+  substitution  | ')'        | true
   parentheses   | ')'        | true
   braces        | '}'        | true
   brackets      | ']'        | true
@@ -52,6 +60,10 @@ const redirections: List<Text> = [
 
 // A command follows each of these.
 const keywords: List<Text> = ["if", "then", "elif", "else", "while", "until", "do", "!", "\{"]
+
+// A substitution's commands are read by recursion. Any deeper than this, only their quotes and
+// brackets count, so that the stack can't run out.
+const max_depth_read = 100
 
 const digits = ascii_set("0123456789")
 const name_bytes = ascii_set_where(c => c is 'a'..='z' | 'A'..='Z' | '0'..='9' | '_')
@@ -84,7 +96,7 @@ pub fn split(line: [u8], place: Place = :start) -> Line {
   }
 }
 
-pub fn Splitter.new() -> Splitter { Splitter { place: :start } }
+pub fn Splitter.new(depth: Size = 0) -> Splitter { Splitter { place: :start, depth } }
 
 // Returns the word that the rest of a line starts with, or none if it's blank.
 pub fn Splitter.next(edit self, rest: [u8]) -> Word? {
@@ -109,8 +121,10 @@ fn Splitter.read_word(
   place: Place,
   redirection: List<u8>?,
 ) -> (Size, Kind)? {
-  if rest.starts_with("\n") and @documents.pop_front() is some(document) {
-    return (try document.size_in(rest), :document)
+  if rest.starts_with("\n")
+      and not @is_in_arithmetic()
+      and @documents.pop_front() is some(document) {
+    return (try document.size_in(rest, is_in_substitution: @depth > 0), :document)
   }
 
   if rest.starts_with("#") { return (rest.find_or_end('\n'), :comment) }
@@ -126,32 +140,56 @@ fn Splitter.read_word(
     return (try @read_separator(rest, size), :separator)
   }
 
-  head = if place == :argument { Head {} } else { try head_of(rest) }
-  text = rest[..try plain_size(rest, head.subscript_end)]
+  head = if place == :argument { Head {} } else { try head_of(rest, @depth) }
+  text = rest[..try plain_size(rest, head.subscript_end, @depth)]
   if redirection is not some(operator) {
     @place = if head.sets_variable { :after_variable } else { place_after(place, text) }
-  } else if here_document.is_operator(operator) and @holds_commands() {
+  } else if here_document.is_operator(operator) and @brackets.last() != :list {
     @documents.push_back(HereDocument.new(operator, text))
   }
 
   (text.size, :plain)
 }
 
-// Returns the separator's size. What touches the end of a list goes with it, since that's still the
-// variable's value and not the program.
+// Returns the separator's size, which is `size` unless it ends a list.
 fn Splitter.read_separator(edit self, rest: [u8], size: Size) -> Size? {
   if rest.starts_with("(") {
-    @brackets.push(if @place == :after_variable { :list } else { :subshell })
-  } else if rest.starts_with(")") and @brackets.pop() == :list {
-    @place = :after_variable
-    return plain_size(rest, size)
+    @brackets.push(
+      if @is_bracket_doubled or @is_in_arithmetic() {
+        :arithmetic(@documents.size)
+      } else if @place == :after_variable {
+        :list
+      } else {
+        :subshell
+      }
+    )
   }
 
+  @is_bracket_doubled = rest.starts_with("((")
   @place = :start
+  if not rest.starts_with(")") { return size }
+  match @brackets.pop() {
+    // What touches a list's end is still the variable's value, and not the program.
+    some(:list) => {
+      @place = :after_variable
+      return plain_size(rest, size, @depth)
+    }
+    // Only )) shows that it wasn't two subshells, and so that each << in it was a shift.
+    some(:arithmetic(waiting)) if rest.starts_with("))") => {
+      while @documents.size > waiting { _ = @documents.pop_back() }
+    }
+    else => {}
+  }
+
   size
 }
 
-fn Splitter.holds_commands(self) -> Bool { @brackets.last() != :list }
+fn Splitter.holds_commands(self) -> Bool { @brackets.last() is none | some(:subshell) }
+
+fn Splitter.is_in_arithmetic(self) -> Bool { @brackets.last() is some(:arithmetic(_)) }
+
+// Whether a here-document has been opened, and its lines are still to come.
+pub fn Splitter.awaits_document(self) -> Bool { not @documents.is_empty() }
 
 // Returns the place that follows a plain word that sets no variable.
 fn place_after(place: Place, word: [u8]) -> Place {
@@ -166,13 +204,13 @@ fn place_after(place: Place, word: [u8]) -> Place {
 pub fn is_keyword(word: [u8]) -> Bool { keywords.any(keyword => keyword.bytes == word) }
 
 // Whether the word has the form of LANG=C or a[0]+=1.
-pub fn sets_variable(word: [u8]) -> Bool { head_of(word)?.sets_variable == true }
+pub fn sets_variable(word: [u8]) -> Bool { head_of(word, 0)?.sets_variable == true }
 
 // How a word starts, if it stands where a variable can be set.
 data Head { sets_variable: Bool = false, subscript_end: Size = 0 }
 
 // Returns none if there's a subscript that's never closed.
-fn head_of(rest: [u8]) -> Head? {
+fn head_of(rest: [u8], depth: Size) -> Head? {
   if rest.first() is not some('a'..='z' | 'A'..='Z' | '_') { return Head {} }
 
   var at = 0, subscript_end = 0
@@ -181,7 +219,7 @@ fn head_of(rest: [u8]) -> Head? {
   }
 
   if rest.get(at) == '[' {
-    subscript_end = at + 1 + try closed_size(rest[at + 1..], :brackets)
+    subscript_end = at + 1 + try closed_size(rest[at + 1..], :brackets, depth)
     at = skip_joins(rest, subscript_end)
   }
 
@@ -251,7 +289,7 @@ fn leading(operators: [Text], rest: [u8]) -> Size? {
 
 // Returns the size of the plain word that `rest` starts with, or none if it's never closed. The
 // first `known` bytes are part of it.
-fn plain_size(rest: [u8], known: Size) -> Size? {
+fn plain_size(rest: [u8], known: Size, depth: Size) -> Size? {
   var at = known, end = known
   loop {
     at = skip_joins(rest, at)
@@ -260,11 +298,11 @@ fn plain_size(rest: [u8], known: Size) -> Size? {
       if at + 1 == rest.size { return none }
       at += 2
     } else if opening(rest[at..], none) is some((size, nesting)) {
-      at += size + try closed_size(rest[at + size..], nesting)
+      at += size + try closed_size(rest[at + size..], nesting, depth)
     } else if word_breaks.has(byte) {
       break
     } else {
-      at = rest.skip(at + 1, ordinary)
+      at += literal_size(rest[at..])
     }
 
     end = at
@@ -277,12 +315,15 @@ fn plain_size(rest: [u8], known: Size) -> Size? {
 
 // `rest` follows an opening quote or bracket. Returns the size up to and including what closes
 // that, or none if nothing does.
-fn closed_size(rest: [u8], outermost: Nesting) -> Size? {
+fn closed_size(rest: [u8], outermost: Nesting, depth: Size) -> Size? {
   var open: List<Nesting> = [outermost]
   var at = 0
   while open.last() is some(inside) {
     byte = try rest.get(at)
-    if byte == '\\' and inside.has_escapes {
+    if inside == :substitution and depth < max_depth_read {
+      _ = open.pop()
+      at += try continuation.substitution_size(rest[at..], depth + 1)
+    } else if byte == '\\' and inside.has_escapes {
       at += 2
     } else if byte == inside.closer {
       _ = open.pop()
@@ -291,28 +332,47 @@ fn closed_size(rest: [u8], outermost: Nesting) -> Size? {
       open.push(nesting)
       at += size
     } else {
-      at = rest.skip(at + 1, ordinary)
+      at += literal_size(rest[at..])
     }
   }
 
   at
 }
 
+// `rest` starts with a byte that opens and closes nothing. Returns the size of a run of those. $$
+// is the shell's process id, so its second half can't begin $' or $(.
+fn literal_size(rest: [u8]) -> Size {
+  if rest[0] != '$' { return rest.skip(1, ordinary) }
+  next = skip_joins(rest, 1)
+  rest.skip(if rest.get(next) == '$' { next + 1 } else { 1 }, ordinary)
+}
+
 // If `rest` starts with a quote or a bracket that counts here, returns its size and what it opens.
 fn opening(rest: [u8], inside: Nesting?) -> (Size, Nesting)? {
   if inside is :single_quotes | :dollar_quotes | :backticks { return none }
   match rest {
-    ['$', '(', ..] => (2, :parentheses)
-    ['$', '{', ..] => (2, :braces)
-    ['$', '[', ..] => (2, :brackets)
+    ['$', ..] => {
+      next = skip_joins(rest, 1)
+      (next + 1, try after_dollar(rest[next..], inside))
+    }
     ['`', ..] => (1, :backticks)
     _ if inside == :double_quotes => none
-    ['$', '\'', ..] => (2, :dollar_quotes)
     ['\'', ..] => (1, :single_quotes)
     ['"', ..] => (1, :double_quotes)
-    ['<' | '>', '(', ..] if inside is none => (2, :parentheses)
-    ['(', ..] if inside == :parentheses => (1, :parentheses)
+    ['<' | '>', '(', ..] if inside is none | :braces => (2, :substitution)
+    ['(', ..] if inside is :substitution | :parentheses => (1, :parentheses)
     ['[', ..] if inside == :brackets => (1, :brackets)
+    else => none
+  }
+}
+
+fn after_dollar(rest: [u8], inside: Nesting?) -> Nesting? {
+  match rest {
+    ['(', '(', ..] => :parentheses  // arithmetic, which has no comments or documents
+    ['(', ..] => :substitution
+    ['{', ..] => :braces
+    ['[', ..] => :brackets
+    ['\'', ..] if inside != :double_quotes => :dollar_quotes
     else => none
   }
 }

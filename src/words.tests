@@ -69,6 +69,17 @@ test "a here-document is one word, whatever is in it" {
   expect texts("cat <<<A\na b") == ["cat", "<<<", "A", "\n", "a", "b"]
 }
 
+test "<< is a shift in arithmetic, but not in two subshells" {
+  expect texts("((a<<b))\nls\nb") == ["(", "(", "a", "<<", "b", ")", ")", "\n", "ls", "\n", "b"]
+  expect texts("((cat <<b) | wc)\nls\nb").last() == "\nls\nb"
+}
+
+test "substitutions can nest to any depth" {
+  word = each("$(", "\"$(a[", "<(a $((").repeat(1000)
+  expect kinds("x {word}") == [:plain, :unclosed]
+  expect kinds("x {"$(a[".repeat(1000)}{"]=1)".repeat(1000)} y") == [:plain, :plain, :plain]
+}
+
 test "a word that's never closed takes the rest of the line" {
   word = each("'a b", "\"a b", "$(a b", "a\\")
   expect texts("x {word}") == ["x", word] and kinds("x {word}") == [:plain, :unclosed]

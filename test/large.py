@@ -70,3 +70,13 @@ with open("history", "w") as file:
 picker = Picker("history")
 picker.press(b"", until=b"100,001")
 assert picker.finish(b"\rtag\rweb01\r\r\r")[:2] == (0, f"push {names} web01 /srv/tag7/first.tgz\n".encode())
+
+# A here-document of 100,000 lines has no gaps, and substitutions that nest as deep are one word.
+document = "cat > {} <<EOF\n" + "".join(f"it's line {i}\n" for i in range(100_000)) + "EOF"
+nested = "echo " + "$(a[" * 100_000 + "]=1)" * 100_000 + "'$" + "\\\n" * 400_000 + "'"
+with open("history", "w") as file:
+    file.writelines(f"#1\n{text}\n" for text in [nested, document.format("a"), document.format("b")])
+
+picker = Picker("history")
+picker.press(b"", until=b"2 of 2")
+assert picker.finish(b"\r\t\x15c\r\r")[:2] == (0, (document.format("c") + "\n").encode())

@@ -39,17 +39,20 @@ untimed = {b"eight": b": eight", b"nine": b"true nine"}
 run_session(timed, HISTTIMEFORMAT="%s")
 run_session(untimed)
 
-# Each of these looks open, and has an untimed command after it.
+# Each of these looks open, and has an untimed command after it. No two commands share a pattern.
 finished = {
     b"insert": b"ops=(select insert update)",
     b"mask": b"(( mask = 1 << 4 ))",
     b"256": b"for ((i=1; i<256; i<<=1)); do echo $i; done",
-    b"pid": b"echo $$'pid\\'",
-    b"note2": b"echo \"$(cat <<END\n1) it's note2\nEND\n)\"",
+    b"pid": b"printf $$'pid\\'",
+    b"note2": b"test \"$(cat <<END\n1) it's note2\nEND\n)\"",
 }
 for word, command in finished.items():
     run_session({word: command}, HISTTIMEFORMAT="%s")
     run_session(untimed)
+
+# bash saves a blank line after a here-document, which is kept if it's inside the command.
+finished[b"note2"] = finished[b"note2"].replace(b"END\n)", b"END\n\n)")
 
 for word, command in (timed | untimed | finished).items():
     picker = Picker("history")
