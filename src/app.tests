@@ -56,12 +56,15 @@ const templates: List<Text> = [
   "sudo @=1 ls @/@ @|wc '@ @' # @",
   "cp @ @.@ @<@&&ls @",
   "ls @; @=1 x @\\\n>@",
+  "a[i + 1]=@ cat @ <<two >@ # @\none 'six\ntwo\nls @",
+  "a=(b @)c d[0]=@ ls @; ((i<@<<1))\nls @",
 ]
 
 const past_names: List<Text> = ["one", "two", "one_two", "six"]
 
 const new_names: List<Text> = [
   "new", "two", "22", "-n", "a.b", "x", "a b", "'a b'", "a;b", "a\\", "#a", "",
+  "a[", "]=1", "'a\ntwo\n'", "$(a #)",
 ]
 
 data Move { row: u8, name: u8, action: Action }
