@@ -1,4 +1,3 @@
-import arrays
 import ./catalog { Catalog }
 import ./samples { Sample }
 
@@ -59,7 +58,7 @@ const named_values: List<Text> = [
 ]
 
 // The ticket's rule, for ASCII. A pick that its gap has never had gives no names.
-fn slowly_ranked(history: [[Text; 4]], picks: [Text]) -> List<Text> {
+fn slowly_ranked(history: [List<Text>], picks: [Text]) -> List<Text> {
   var names = Set<Text>()
   for gap, pick in picks {
     if history.any(line => line[gap] == pick) {
@@ -94,9 +93,9 @@ test "a gap's values are in the order of a slow model, whatever was picked" (
   lines: List<[u8; 4]>,
   drawn_picks: [u8; 3],
 ) {
-  history = lines.first_items(12)
-    .map(line => arrays.map(line, pick => named_values[pick % named_values.size]))
-  commands = command.all_distinct(history.map(line => concat(["x ", line[..].join(" ")])))
+  history =
+    lines.first_items(12).map(line => line[..].map(pick => named_values[pick % named_values.size]))
+  commands = command.all_distinct(history.map(line => concat(["x ", line.join(" ")])))
   var fitting = List<read Command>()
   for member in commands { fitting.push(member) }
   for count in 0..=3 {
