@@ -125,6 +125,10 @@ pub fn of(words: [Word]) -> List<Role> {
   }
 
   claim every index, role in result {
+    if is_before_start(words, index) { role is :assignment }
+  }
+
+  claim every index, role in result {
     if must_not_vary(words, index) { role is :fixed(_) }
   }
 
