@@ -141,6 +141,8 @@ pub fn of(words: [Word]) -> List<Role> {
 
     invariant if awaits_wrapped(words, index) { expecting is :wrapped(_) | :option_value(_) }
     invariant if is_subcommand(words, index) { expecting is not :argument }
+
+    // Those keep each word that mustn't vary from being read as an argument, so it's fixed.
     invariant roles.size == index and every at, role in roles {
       if must_not_vary(words, at) { role is :fixed(_) }
     }
