@@ -44,7 +44,7 @@ test "the program after an array's element or an old arithmetic value keeps comm
   expect outlines(history) == ["2 {variable} ls _", "1 {variable} rm x"]
 }
 
-// NOTES.md and README.md give these limits, so change them too if a case here changes.
+// README.md gives these limits, so change it too if a case here changes.
 test "the rule stops there, so other words that say what's done can be gaps" {
   (first, second, outline) = each(
     ("git -C a push", "git -C a pull", "git -C a _"),
