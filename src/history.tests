@@ -71,6 +71,18 @@ test "and some are still cut up" {
   expect parsed("#1\n{command}\n").size > 1
 }
 
+// README.md gives this limit too.
+test "a block of several lines is found after time -p, but is cut up after time --" {
+  expect parsed("#1\ntime -p if ls\nthen id\nfi\nuptime\n")
+    == ["time -p if ls\nthen id\nfi", "uptime"]
+  expect parsed("#1\ntime -- if ls\nthen id\nfi\nuptime\n")
+    == ["time -- if ls", "then id", "fi", "uptime"]
+}
+
+test "a block can open after a -p that has no time before it" {
+  expect parsed("#1\n-p if ls\nthen id\nfi\nuptime\n") == ["-p if ls\nthen id\nfi", "uptime"]
+}
+
 test "a line that looks like a timestamp is one, even inside a command" {
   expect parsed("#1\n#42\n#2\necho 'a\n#42\nb'\n") == ["echo 'a", "b'"]
 }

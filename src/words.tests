@@ -47,6 +47,21 @@ test "a subscript only holds a word together where a variable can be set" {
   expect texts("a=(b[ c)d e") == ["a=", "(", "b[", "c", ")d", "e"]
 }
 
+test "a variable can be set after time and its options, but not after an option alone" {
+  expect texts("{each("time", "time -p", "time --", "time -p --")} a[b c]=1").last() == "a[b c]=1"
+  expect texts("{each("-p", "--")} a[b c]=1").last() == "c]=1"
+}
+
+test "a word that could be in a gap has no say in where a later subscript can hold spaces" {
+  expect texts("for x do a[b c]=1").last() == "c]=1"
+  expect texts("ls @(a[b c])") == ["ls", "@", "(", "a[b c]", ")"]
+}
+
+test "substitutions that nest more than 100 deep are read by their quotes and brackets alone" {
+  (depth, kind) = each((100, Kind.unclosed), (101, Kind.plain))
+  expect kinds("{"$(".repeat(depth)}#{")".repeat(depth)}") == [kind]
+}
+
 test "operators are words, with or without spaces around them" {
   expect texts("a|b&&c;d >>e 2>&1 &")
     == ["a", "|", "b", "&&", "c", ";", "d", ">>", "e", "2>&", "1", "&"]
