@@ -1,6 +1,7 @@
 // Decides which words of a command may vary within a pattern, and which say what it runs.
 import ./here_document
-import ./words { Word, is_keyword }
+import ./keywords { precedes_command }
+import ./words { Word }
 
 // A word only ever takes the place of another that has the same role.
 pub type Role =
@@ -72,7 +73,7 @@ spec fn awaits_program(words: [Word], index: Int) -> Bool {
   before = words[index - 1]
   before.kind == :separator
     or (awaits_program(words, index - 1)
-      and (is_preparation(words, index - 1) or is_keyword(before.text)))
+      and (is_preparation(words, index - 1) or precedes_command(before.text)))
 }
 
 // The same for the program that a wrapper runs, which can follow its options and other wrappers.
@@ -188,7 +189,7 @@ fn read_plain(edit expecting: Expecting, word: Word) -> Role {
 
 fn after_program(path: [u8]) -> Expecting {
   if wrapper_named(path) is some(wrapper) { return :wrapped(wrapper) }
-  if is_keyword(path) { return :program }
+  if precedes_command(path) { return :program }
   if has_subcommands(path) { :subcommand } else { :argument }
 }
 

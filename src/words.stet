@@ -1,6 +1,7 @@
 // Splits a command line into words as a shell would, but keeps the quotes and the spacing.
 import ./continuation
 import ./here_document { HereDocument }
+import ./keywords
 
 pub type Kind =
   | plain
@@ -18,6 +19,8 @@ pub type Place = start | after_time | after_variable | argument
 // `space` is what stood between this word and the one before it.
 pub data Word { space: List<u8>, text: List<u8>, kind: Kind, place: Place }
 
+pub fn Word.is_line_break(self) -> Bool { @kind == :separator and @text == "\n" }
+
 pub data Line { words: List<Word>, trailing_space: List<u8> }
 
 pub spec fn joined(words: [Word]) -> [u8] { words.flat_map(word => word.space + word.text) }
@@ -31,7 +34,7 @@ type Bracket =
 
 // What the words so far mean for those that follow.
 pub type Splitter {
-  place: Place,  // of the next word, if that's among commands and follows no redirection
+  place: Place,  // of the next word, unless that's redirected, or in a list or arithmetic
   depth: Size = 0,  // how many substitutions the words are inside of
   operator: List<u8>? = none,  // the last word, if it's a redirection
   is_bracket_doubled: Bool = false,  // whether the last word is the first of ((
@@ -57,9 +60,6 @@ const separators: List<Text> = ["&&", "||", "|&", ";;", "|", "&", ";", "(", ")",
 const redirections: List<Text> = [
   "&>>", "&>", "<<<", "<<-", "<<", "<&", "<>", "<", ">>", ">&", ">|", ">",
 ]
-
-// A command follows each of these.
-const keywords: List<Text> = ["if", "then", "elif", "else", "while", "until", "do", "!", "\{"]
 
 // A substitution's commands are read by recursion. Any deeper than this, only their quotes and
 // brackets count, so that the stack can't run out.
@@ -109,7 +109,7 @@ pub fn Splitter.next(edit self, rest: [u8]) -> Word? {
 // Returns the size, kind and place of the word that `rest` starts with, and takes note of it.
 fn Splitter.read(edit self, rest: [u8]) -> (Size, Kind, Place) {
   redirection = @operator.take()
-  place = if redirection is none and @holds_commands() { @place } else { :argument }
+  place = if redirection is none and not @is_in_list_or_arithmetic() { @place } else { :argument }
   (size, kind) = @read_word(rest, place, redirection) else (rest.size, :unclosed)
   (size, kind, place)
 }
@@ -184,24 +184,25 @@ fn Splitter.read_separator(edit self, rest: [u8], size: Size) -> Size? {
   size
 }
 
-fn Splitter.holds_commands(self) -> Bool { @brackets.last() is none | some(:subshell) }
+fn Splitter.is_in_list_or_arithmetic(self) -> Bool {
+  @brackets.last() is some(:list | :arithmetic(_))
+}
 
 fn Splitter.is_in_arithmetic(self) -> Bool { @brackets.last() is some(:arithmetic(_)) }
 
 // Whether a here-document has been opened, and its lines are still to come.
 pub fn Splitter.awaits_document(self) -> Bool { not @documents.is_empty() }
 
-// Returns the place that follows a plain word that sets no variable.
+// Returns the place that follows a plain word that sets no variable. src/blocks.stet reads the
+// options of `time` differently.
 fn place_after(place: Place, word: [u8]) -> Place {
   match place {
-    :start | :after_time if is_keyword(word) => :start
+    :start | :after_time if keywords.precedes_command(word) => :start
     :start | :after_time if word == "time" => :after_time
     :after_time if word == "-p" or word == "--" => :after_time
     else => :argument
   }
 }
-
-pub fn is_keyword(word: [u8]) -> Bool { keywords.any(keyword => keyword.bytes == word) }
 
 // Whether the word has the form of LANG=C or a[0]+=1.
 pub fn sets_variable(word: [u8]) -> Bool { head_of(word, 0)?.sets_variable == true }
