@@ -1,6 +1,7 @@
 // Decides which words of a command may vary within a pattern, and which say what it runs.
 import ./here_document
 import ./keywords { precedes_command }
+import ./quoting
 import ./words { Word }
 
 // A word only ever takes the place of another that has the same role.
@@ -198,8 +199,8 @@ fn wrapper_named(path: [u8]) -> Wrapper? { Wrapper.from_name(name_of(path).utf8_
 fn has_subcommands(path: [u8]) -> Bool { is_among(programs_with_subcommands, name_of(path)) }
 
 // A program is the same one with its folder or in quotes, as in /usr/bin/time and \time.
-fn name_of(path: [u8]) -> List<u8> { words.unquoted(path.cut_last('/').1 else path) }
+fn name_of(path: [u8]) -> List<u8> { quoting.unquoted(path.cut_last('/').1 else path) }
 
-fn is_wrapper_option(word: [u8]) -> Bool { words.unquoted(word).starts_with("-") }
+fn is_wrapper_option(word: [u8]) -> Bool { quoting.unquoted(word).starts_with("-") }
 
 fn is_among(names: Str, word: [u8]) -> Bool { names.words().any(name => name.bytes == word) }

@@ -2,6 +2,8 @@
 import ./continuation
 import ./here_document { HereDocument }
 import ./keywords
+import ./quoting
+import ./variables { Head }
 
 pub type Kind =
   | plain
@@ -42,18 +44,6 @@ pub type Splitter {
   documents: Deque<HereDocument> = Deque(),  // those that follow the next line break
 }
 
-// What the scanner is inside of.
-table Nesting   | closer: u8 | has_escapes: Bool {
-  single_quotes | '\''       | false
-  dollar_quotes | '\''       | true
-  double_quotes | '"'        | true
-  backticks     | '`'        | true
-  substitution  | ')'        | true
-  parentheses   | ')'        | true
-  braces        | '}'        | true
-  brackets      | ']'        | true
-}
-
 // In both lists, an operator comes before any that it starts with.
 const separators: List<Text> = ["&&", "||", "|&", ";;", "|", "&", ";", "(", ")", "\n"]
 
@@ -66,11 +56,6 @@ const redirections: List<Text> = [
 const max_depth_read = 100
 
 const digits = ascii_set("0123456789")
-const name_bytes = ascii_set_where(c => c is 'a'..='z' | 'A'..='Z' | '0'..='9' | '_')
-const word_breaks = ascii_set(" \t\n|&;()<>")
-
-// Wherever they stand, these bytes open, close and end nothing.
-const ordinary = ascii_set_where(c => c is 'a'..='z' | 'A'..='Z' | '+'..=':' | '=' | '@' | '_')
 
 // `place` is where the line's first word stands.
 pub fn split(line: [u8], place: Place = :start) -> Line {
@@ -207,29 +192,17 @@ fn place_after(place: Place, word: [u8]) -> Place {
 // Whether the word has the form of LANG=C or a[0]+=1.
 pub fn sets_variable(word: [u8]) -> Bool { head_of(word, 0)?.sets_variable == true }
 
-// How a word starts, if it stands where a variable can be set.
-data Head { sets_variable: Bool = false, subscript_end: Size = 0 }
-
-// Returns none if there's a subscript that's never closed.
 fn head_of(rest: [u8], depth: Size) -> Head? {
-  if rest.first() is not some('a'..='z' | 'A'..='Z' | '_') { return Head {} }
-
-  var at = 0, subscript_end = 0
-  while rest.get(at) is some(byte) and name_bytes.has(byte) {
-    at = skip_joins(rest, rest.skip(at, name_bytes))
-  }
-
-  if rest.get(at) == '[' {
-    subscript_end = at + 1 + try closed_size(rest[at + 1..], :brackets, depth)
-    at = skip_joins(rest, subscript_end)
-  }
-
-  Head { sets_variable: rest[at..] is ['=', ..] | ['+', '=', ..], subscript_end }
+  variables.head_of(rest, inside => substitution_size(inside, depth + 1))
 }
 
-// Leaves out the quotes and backslashes, which is all that it takes to read a program's name.
-pub fn unquoted(name: [u8]) -> List<u8> {
-  name.replace("\\\n", "").filter(byte => byte is not '\'' | '"' | '\\')
+fn plain_size(rest: [u8], known: Size, depth: Size) -> Size? {
+  quoting.word_size(rest, known, inside => substitution_size(inside, depth + 1))
+}
+
+fn substitution_size(rest: [u8], depth: Size) -> Size? {
+  if depth > max_depth_read { return quoting.rough_substitution_size(rest) }
+  continuation.substitution_size(rest, depth)
 }
 
 // Leaves out the unquoted space at each end, even after a comment.
@@ -261,17 +234,10 @@ fn skip_space(line: [u8], from: Size) -> Size {
   at
 }
 
-// Skips continued lines, which the shell leaves out even in the middle of a word.
-fn skip_joins(line: [u8], from: Size) -> Size {
-  var at = from
-  while line[at..].starts_with("\\\n") { at += 2 }
-  at
-}
-
 fn redirection_size(rest: [u8]) -> Size? {
   descriptor = descriptor_size(rest)
   operator = rest[descriptor..]
-  if opening(operator, none) is not none { return none }
+  if quoting.starts_nesting(operator) { return none }
   if descriptor > 0 and operator.starts_with("&") { return none }
   descriptor + try leading(redirections, operator)
 }
@@ -279,101 +245,11 @@ fn redirection_size(rest: [u8]) -> Size? {
 // A file descriptor's number or variable belongs to its redirection, as in 2> and {log}>.
 fn descriptor_size(rest: [u8]) -> Size {
   if not rest.starts_with("\{") { return rest.skip(0, digits) }
-  end = rest.skip(1, name_bytes)
+  end = rest.skip(1, variables.name_bytes)
   if end > 1 and rest.get(end) == '}' { end + 1 } else { 0 }
 }
 
 // Returns the size of the operator that `rest` starts with.
 fn leading(operators: [Text], rest: [u8]) -> Size? {
   operators.first_where(operator => rest.starts_with(operator))?.size
-}
-
-// Returns the size of the plain word that `rest` starts with, or none if it's never closed. The
-// first `known` bytes are part of it.
-fn plain_size(rest: [u8], known: Size, depth: Size) -> Size? {
-  var at = known, end = known
-  loop {
-    at = skip_joins(rest, at)
-    byte = rest.get(at) else break
-    if byte == '\\' {
-      if at + 1 == rest.size { return none }
-      at += 2
-    } else if opening(rest[at..], none) is some((size, nesting)) {
-      at += size + try closed_size(rest[at + size..], nesting, depth)
-    } else if word_breaks.has(byte) {
-      break
-    } else {
-      at += literal_size(rest[at..])
-    }
-
-    end = at
-  }
-
-  // Continued lines after the word are space, unless the shell could join it to what follows, as in
-  // 2> and $(.
-  if rest.get(at) is some('<' | '>' | '(') { at } else { end }
-}
-
-// `rest` follows an opening quote or bracket. Returns the size up to and including what closes
-// that, or none if nothing does.
-fn closed_size(rest: [u8], outermost: Nesting, depth: Size) -> Size? {
-  var open: List<Nesting> = [outermost]
-  var at = 0
-  while open.last() is some(inside) {
-    byte = try rest.get(at)
-    if inside == :substitution and depth < max_depth_read {
-      _ = open.pop()
-      at += try continuation.substitution_size(rest[at..], depth + 1)
-    } else if byte == '\\' and inside.has_escapes {
-      at += 2
-    } else if byte == inside.closer {
-      _ = open.pop()
-      at += 1
-    } else if opening(rest[at..], inside) is some((size, nesting)) {
-      open.push(nesting)
-      at += size
-    } else {
-      at += literal_size(rest[at..])
-    }
-  }
-
-  at
-}
-
-// `rest` starts with a byte that opens and closes nothing. Returns the size of a run of those. $$
-// is the shell's process id, so its second half can't begin $' or $(.
-fn literal_size(rest: [u8]) -> Size {
-  if rest[0] != '$' { return rest.skip(1, ordinary) }
-  next = skip_joins(rest, 1)
-  rest.skip(if rest.get(next) == '$' { next + 1 } else { 1 }, ordinary)
-}
-
-// If `rest` starts with a quote or a bracket that counts here, returns its size and what it opens.
-fn opening(rest: [u8], inside: Nesting?) -> (Size, Nesting)? {
-  if inside is :single_quotes | :dollar_quotes | :backticks { return none }
-  match rest {
-    ['$', ..] => {
-      next = skip_joins(rest, 1)
-      (next + 1, try after_dollar(rest[next..], inside))
-    }
-    ['`', ..] => (1, :backticks)
-    _ if inside == :double_quotes => none
-    ['\'', ..] => (1, :single_quotes)
-    ['"', ..] => (1, :double_quotes)
-    ['<' | '>', '(', ..] if inside is none | :braces => (2, :substitution)
-    ['(', ..] if inside is :substitution | :parentheses => (1, :parentheses)
-    ['[', ..] if inside == :brackets => (1, :brackets)
-    else => none
-  }
-}
-
-fn after_dollar(rest: [u8], inside: Nesting?) -> Nesting? {
-  match rest {
-    ['(', '(', ..] => :parentheses  // arithmetic, which has no comments or documents
-    ['(', ..] => :substitution
-    ['{', ..] => :braces
-    ['[', ..] => :brackets
-    ['\'', ..] if inside != :double_quotes => :dollar_quotes
-    else => none
-  }
 }
