@@ -1,5 +1,5 @@
 import ./samples { Sample }
-import ./words
+import ./splitting
 
 // Makes the moves by which the user would rebuild one of a pattern's commands.
 fn rebuild(take app: App, pattern_row: Size, member: Size) -> Outcome? {
@@ -135,7 +135,7 @@ test "whatever is written or carried, the past values are offered and the comman
     app.make(move)
     review = app.review else continue
     text = review.answer().text
-    expect words.split(text).words.map(word => word.text) == chosen.fill(app.picks())
+    expect splitting.split(text).words.map(word => word.text) == chosen.fill(app.picks())
     expect Command.new(text, command.Usage {}).shape == chosen.model().shape
     expect review.answer().is_new == not history.has(text)
     app.go_back()

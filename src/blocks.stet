@@ -1,8 +1,8 @@
 // Follows the blocks that a command's words open and close, to tell where the command can end.
 //
-// The splitter keeps a stack of brackets too, for another question: how to split the next word. It
-// mustn't go by any word that could be in a gap. This one goes by every word, so it also knows
-// `for x do`, `case`, `[[` and `@(`.
+// The splitter, in src/splitting.stet, keeps a stack of brackets too. That one decides how the next
+// word is split, so it mustn't go by a word that could be in a gap. This one goes by every word, so
+// it also knows `for x do`, `case`, `[[` and `@(`.
 import ./keywords { Next, closer_of }
 import ./words { Word }
 

@@ -1,8 +1,8 @@
 import ./refusal
 import ./samples { Sample }
-import ./words
+import ./splitting
 
-fn texts_of(line: [u8]) -> List<List<u8>> { words.split(line).words.map(word => word.text) }
+fn texts_of(line: [u8]) -> List<List<u8>> { splitting.split(line).words.map(word => word.text) }
 
 // Finishes the most used pattern, and shows the result with its label.
 fn finished(history: [Str], values: [Str]) -> List<Text> {

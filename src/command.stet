@@ -1,5 +1,6 @@
 // The distinct commands of a history, split into words.
 import ./roles { Role }
+import ./splitting
 import ./words { Word }
 
 pub data Usage {
@@ -52,7 +53,7 @@ pub type Command {
 pub fn Command.new(text: [u8], usage: Usage) -> Command {
   claim result.text == text and result.usage == usage
 
-  line = words.split(text)
+  line = splitting.split(text)
   word_roles = roles.of(line.words)
   var shape = List<Slot>()
   for index, word in line.words {

@@ -1,6 +1,6 @@
 // Reads the commands out of a history file. They stay bytes, since a file name needn't be UTF-8.
-import ./continuation
-import ./words
+import ./blocks { Blocks }
+import ./splitting { Splitter }
 
 // The shell that wrote the file. Plain lines are read as bash's.
 pub type Shell = bash | zsh
@@ -16,7 +16,7 @@ pub fn parse(file: [u8], shell: Shell) -> List<List<u8>> {
     :zsh => zsh_commands(lines)
   }
 
-  commands.retain(command => not words.is_blank(command.trim_start()))
+  commands.retain(command => not splitting.is_blank(command.trim_start()))
   commands
 }
 
@@ -78,7 +78,27 @@ fn timed_line_count(lines: [[u8]]) -> Size {
 
   var count = lines.find_where(line => is_bash_time(line)) else lines.size
   while count > 1 and lines[count - 1].is_empty() { count -= 1 }
-  if count == 1 { 1 } else { continuation.line_count(lines[..count]) else count }
+  if count == 1 { 1 } else { command_line_count(lines[..count]) else count }
+}
+
+// Returns how many of the lines belong to the command that the first begins, or none if it isn't
+// seen to end before the last.
+fn command_line_count(lines: [[u8]]) -> Size? {
+  claim if result is some(count) { 1 <= count <= lines.size }
+
+  text = lines.join("\n")
+  var splitter = Splitter.new(), blocks = Blocks.new(), at = 0
+  loop {
+    word = try splitter.next(text[at..])
+    at += word.size()
+    if word.is_line_break() and blocks.is_finished() {
+      count = text[..at].count(byte => byte == '\n')
+      if not (1 <= count <= lines.size) { panic("the lines have no breaks of their own") }
+      return count
+    }
+
+    blocks.read(word)
+  }
 }
 
 fn is_bash_time(line: [u8]) -> Bool { line.strip_prefix("#") is some(time) and is_number(time) }

@@ -149,7 +149,7 @@ test "a path that names no folder has no zsh folder" {
 }
 
 test "any file can be read, and each command has a word" (file: List<u8>, shell: Shell) {
-  expect parse(file, shell).all(command => not words.split(command).words.is_empty())
+  expect parse(file, shell).all(command => not splitting.split(command).words.is_empty())
 }
 
 // A drawn command is mostly made of what zsh's format gives a meaning to.

@@ -3,7 +3,7 @@
 // What the next word is.
 pub type Next = command | function_name | loop_variable | coprocess_name | argument
 
-// `time` isn't here, since src/blocks.stet and the splitter don't read its options alike.
+// `time` isn't here, since src/blocks.stet and src/splitting.stet don't read its options alike.
 pub table what_follows(first_word: Str) -> Next {
   "if" or "then" or "elif" or "else" => :command
   "while" or "until" or "do"         => :command

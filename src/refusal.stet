@@ -4,6 +4,7 @@
 // carried values at once. `Pattern.takes` reads the whole command, and has to agree.
 import ./pattern { Pattern }
 import ./roles
+import ./splitting
 import ./words { Word }
 
 pub table Refusal | message: Str {
@@ -24,7 +25,7 @@ pub fn of(chosen: Pattern, gap: Size, value: [u8]) -> Refusal? {
   model = chosen.model()
   position = chosen.gaps[gap]
   role = model.shape[position].role
-  parts = words.split(value, model.words[position].place).words
+  parts = splitting.split(value, model.words[position].place).words
   if parts.is_empty() { return :empty }
   if parts.any(part => part.kind == :unclosed) { return :unclosed }
   if parts.any(part => part.kind is :separator | :redirection) { return :operator }
@@ -58,5 +59,6 @@ fn stays_apart(chosen: Pattern, position: Size, value: [u8], alone: Word) -> Boo
   }
 
   if line.size == value.size { return alone.text == value }
-  words.split(line, alone.place).words.first_items(texts.size).map(word => word.text[..]) == texts
+  splitting.split(line, alone.place).words.first_items(texts.size).map(word => word.text[..])
+    == texts
 }

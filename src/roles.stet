@@ -2,6 +2,7 @@
 import ./here_document
 import ./keywords { precedes_command }
 import ./quoting
+import ./splitting
 import ./words { Word }
 
 // A word only ever takes the place of another that has the same role.
@@ -40,7 +41,9 @@ const programs_with_subcommands =
   "git docker podman kubectl helm terraform apt apt-get dnf yum brew npm pip pip3 cargo go"
 
 // Whether the word sets a variable, as LANG=C does.
-pub fn is_assignment(word: Word) -> Bool { word.kind == :plain and words.sets_variable(word.text) }
+pub fn is_assignment(word: Word) -> Bool {
+  word.kind == :plain and splitting.sets_variable(word.text)
+}
 
 // Whether the command starts with this word, once any variables have been set.
 pub spec fn is_start(words: [Word], index: Int) -> Bool {

@@ -2,7 +2,7 @@ import ./samples
 
 // Shows the fixed words as they are, and the others by their roles.
 fn outline(line: Str) -> Text {
-  of(words.split(line).words)
+  of(splitting.split(line).words)
     .map(role => match role {
       :fixed(text) => text.utf8_lossy()
       else => "[{role}]"
@@ -63,7 +63,8 @@ test "the program is fixed, whichever three things stand before it" {
   for first in leads {
     for second in leads {
       lines = leads.map(third => "{first} {second} {third} rm a b")
-      missed = lines.filter(line => of(words.split(line).words).last_items(3)[0] is not :fixed(_))
+      missed =
+        lines.filter(line => of(splitting.split(line).words).last_items(3)[0] is not :fixed(_))
       expect missed == []
     }
   }

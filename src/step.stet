@@ -4,7 +4,7 @@ import ./menu { Menu }
 import ./offers { Offer }
 import ./ranking { Choice }
 import ./rename { Rename }
-import ./words
+import ./splitting
 
 pub data Step {
   choices: List<Choice>,
@@ -31,7 +31,7 @@ pub fn Step.pick(self) -> List<u8>? {
   line = @line else return @selected()
 
   // A past value can end in space, as a comment does.
-  value = if @selected() == line { line[..] } else { words.trim(line) }
+  value = if @selected() == line { line[..] } else { splitting.trim(line) }
   if value.is_empty() { none } else { copy value }
 }
 
