@@ -2,6 +2,7 @@
 import sockets { FakeSignals }
 import system { FakeDisk, FakeEnv, FakeLog, FakeStdin, FakeStdout }
 import unix { FakeTerminal }
+import ./keys { backspace, ctrl_c, down, escape }
 
 with Env = FakeEnv { arguments: ["history"], trusts_arguments: true },
   Fs, Disk, FileInfo, FileControl = FakeDisk.new(),
@@ -31,7 +32,7 @@ test "the chosen command is printed, and the terminal is put back" {
 }
 
 test "a new combination is labeled outside the screen too, but not in the output" {
-  expect pick("cp a x\ncp b y\n", ["\r\r\x1b[B\r\r"]) == 0 and printed() == "cp b x\n"
+  expect pick("cp a x\ncp b y\n", ["\r\r{down}\r\r"]) == 0 and printed() == "cp b x\n"
   expect Log.lines == ["histpick: NEW: you have never used this combination"]
 }
 
@@ -90,10 +91,10 @@ test "a loop in a zsh folder's history is one command" {
   expect pick("", ["\r\r"]) == 0 and printed() == "for x in a b\ndo echo $x\ndone\n"
 }
 
-test "Esc prints nothing" { expect pick("ls\n", ["\x1b"]) == 1 and printed().is_empty() }
+test "Esc prints nothing" { expect pick("ls\n", [escape]) == 1 and printed().is_empty() }
 
 test "Ctrl-C prints nothing" {
-  expect pick("ls\n", ["\x03"]) == 130 and printed().is_empty()
+  expect pick("ls\n", [ctrl_c]) == 130 and printed().is_empty()
 }
 
 test "the terminal is put back after SIGTERM" {
@@ -127,7 +128,7 @@ test "a wrong option prints no command" {
 }
 
 test "Ctrl-C on the review prints nothing, and nor does Esc all the way back" {
-  (keys, code) = each((["\r", "\x03", ""], 130), (["\r", "\x1b", "\x1b"], 1))
+  (keys, code) = each((["\r", ctrl_c, ""], 130), (["\r", escape, escape], 1))
   expect pick("ls\n", keys) == code and printed().is_empty()
 }
 
@@ -147,7 +148,7 @@ test "a written value is printed, and labeled as new" {
 
 test "a byte that's spelled out is one character in the line, and what's typed is literal" {
   name = concat(["caf", [u8(0xe9)], ".txt"])
-  erase = "\x7f".repeat(5)
+  erase = backspace.repeat(5)
   (keys, value) = each(
     (".bak", concat([name, ".bak"])),
     (erase[..], concat(["caf"])),
@@ -158,7 +159,7 @@ test "a byte that's spelled out is one character in the line, and what's typed i
 }
 
 test "Ctrl-C in the line prints nothing" {
-  expect pick("ls a\nls b\n", ["\r\tc", "\x03"]) == 130 and printed().is_empty()
+  expect pick("ls a\nls b\n", ["\r\tc", ctrl_c]) == 130 and printed().is_empty()
 }
 
 fn set_arguments(line: Str) { Env.arguments = line.words().map(word => copy word) }
@@ -171,7 +172,7 @@ test "--last counts commands and not lines, and goes anywhere among the other ar
       "history --last=2 --shell bash",
     )
   )
-  expect pick(timed_history, ["", "\x1b[B\x1b[B\r\r"]) == 0 and printed() == "echo 'a\nb'\n"
+  expect pick(timed_history, ["", "{down}{down}\r\r"]) == 0 and printed() == "echo 'a\nb'\n"
   expect Stdout.out.contains("Patterns in the last 2 commands") and Stdout.out.contains("2 of 2")
   expect Stdout.out.contains("df -h") and Stdout.out.contains("echo 'a↵b'")
   expect not Stdout.out.contains("uptime")
@@ -181,7 +182,7 @@ const timed_history = "#1700000001\nuptime\n#1700000002\necho 'a\nb'\n\n#1700000
 
 test "--last 1 lists only the latest command" {
   set_arguments("--last 1 --shell bash history")
-  expect pick(timed_history, ["\x1b[B\r\r"]) == 0 and printed() == "df -h\n"
+  expect pick(timed_history, ["{down}\r\r"]) == 0 and printed() == "df -h\n"
   expect Stdout.out.contains("1 of 1") and not Stdout.out.contains("echo")
 }
 

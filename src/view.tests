@@ -1,14 +1,9 @@
-// A Session runs the view with no terminal.
-import ./app { Answer }
-import ./catalog { Catalog }
 import ./history as history_file
+import ./keys { backspace, down, escape, left, page_down, page_up, rewrite, right, up }
 import ./samples { Sample }
+import ./view_tests/player { Player, Screen }
 
-const down = "\x1b[B"
-const right = "\x1b[C"
-const escape = "\x1b"
-
-const history: List<Str> = [
+const history: List<Text> = [
   "scp app.tgz web1:/srv",
   "scp app.tgz web1:/srv",
   "scp app.tgz web2:/srv",
@@ -18,29 +13,9 @@ const history: List<Str> = [
   "ls",
 ]
 
-type Player { app: App, session: ui.Session, field: Field = Field.new("") }
-
-fn Player.new(lines: [Str], size: (Int, Int) = (70, 16)) -> Player {
-  Player { app: App.new(Catalog.new(samples.entries(lines))), session: ui.Session.new(size) }
-}
-
-fn Player.render(edit self) -> tui.Frame {
-  @session.render((edit provider) => with ui.View = edit provider { show(edit @app, edit @field) })
-}
-
-// Returns the screen's text with each run of spaces as one, so that a test needn't count columns.
-fn Player.press(edit self, keys: Str) -> Text {
-  @session.send_keys(keys)
-  @render().text().lines().map(line => line.words().list().join(" ")).join("\n")
-}
-
-fn Player.has_accepted(self, text: Str, is_new: Bool) -> Bool {
-  @session.has_quit() and @app.outcome == :accepted(Answer { text: text.bytes, is_new })
-}
-
 test "the patterns are listed with their uses, and an example of the selected one" {
   var player = Player.new(history)
-  screen = player.press("")
+  screen = player.screen()
   expect screen.contains("3 of 3") and screen.contains("4 scp ‹1› ‹2›")
   expect screen.contains("scp app.tgz web1:/srv")
 }
@@ -70,7 +45,7 @@ test "a command that fits two patterns lends its values to both" {
     "scp -P 22 -i old.pem a.tgz mail:",
     "scp -P 22 -i own.pem a.tgz db:",
   ])
-  screen = player.press("")
+  screen = player.screen()
   expect screen.contains("3 scp -P 22 -i ‹1› ‹2› ‹3›")
     and screen.contains("2 scp -P ‹1› -i old.pem ‹2› ‹3›")
 
@@ -78,8 +53,7 @@ test "a command that fits two patterns lends its values to both" {
   expect player.press("\r").contains("1 all a.tgz")
   expect player.press("\r").contains("1 all mail:")
   expect player.press("\r").contains("Used 1 time before")
-  _ = player.press("\r")
-  expect player.has_accepted("scp -P 22 -i old.pem a.tgz mail:", is_new: false)
+  expect player.prints("\r", "scp -P 22 -i old.pem a.tgz mail:", is_new: false)
 }
 
 test "a used command is reviewed, and then accepted" {
@@ -87,15 +61,13 @@ test "a used command is reviewed, and then accepted" {
   screen = player.press("\r\r\r")
   expect screen.contains("Used 2 times before") and not screen.contains("NEW")
   expect player.app.outcome is none
-  _ = player.press("\r")
-  expect player.has_accepted("scp app.tgz web1:/srv", is_new: false)
+  expect player.prints("\r", "scp app.tgz web1:/srv", is_new: false)
 }
 
 test "a new combination is labeled before it's accepted" {
   var player = Player.new(history)
   expect player.press("\r{down}\r{down}\r").contains("NEW") and player.app.outcome is none
-  _ = player.press("\r")
-  expect player.has_accepted("scp 'My Notes.txt' web1:/srv", is_new: true)
+  expect player.prints("\r", "scp 'My Notes.txt' web1:/srv", is_new: true)
 }
 
 test "the filter finds a pattern by a value in a gap, and shows that example" {
@@ -111,28 +83,27 @@ test "each gap has a filter of its own, which is still there after going back" {
   var player = Player.new(history)
   expect player.press("scp\rmy\rweb").contains("2 of 3")
   expect player.press(escape).contains("Filter: my")
-  _ = player.press("\rweb2\r\r")
-  expect player.has_accepted("scp 'My Notes.txt' web2:/srv", is_new: true)
+  expect player.prints("\rweb2\r\r", "scp 'My Notes.txt' web2:/srv", is_new: true)
 }
 
 test "Enter does nothing while nothing matches" {
   var player = Player.new(history)
   expect player.press("?\r").contains("Nothing matches") and player.app.steps.is_empty()
-  screen = player.press("\x7f\r?\r")
+  screen = player.press("{backspace}\r?\r")
   expect screen.contains("Nothing matches") and screen.contains("scp ‹1› ‹2›")
   expect player.app.steps.size == 1
 }
 
 test "a long command doesn't hide the label, even on a small screen" {
   long = "z".repeat(2000)
-  var player = Player.new(["cp {long} a 1", "cp {long} b 2"], (20, 5))
+  var player = Player.new(["cp {long} a 1", "cp {long} b 2"], size: (20, 5))
   expect player.press("\r\r{down}\r").contains("NEW")
 }
 
 test "a long command doesn't hide the lists on half a screen" {
   long = "--option=value ".repeat(30)
-  var player = Player.new(["rsync {long} web", "rsync {long} db"], (80, 12))
-  expect player.press("").contains("2 rsync")
+  var player = Player.new(["rsync {long} web", "rsync {long} db"], size: (80, 12))
+  expect player.screen().contains("2 rsync")
   screen = player.press("\r")
   expect screen.contains("1 db") and screen.contains("1 web")
 }
@@ -141,8 +112,7 @@ test "each spacing of a command can be chosen" {
   var player = Player.new(history)
   expect player.press("{down}\r").contains("uptime··")
   expect player.press(right).contains("Spacing 2 of 2")
-  _ = player.press("\r")
-  expect player.has_accepted("uptime", is_new: false)
+  expect player.prints("\r", "uptime", is_new: false)
 }
 
 test "Esc goes back a step at a time, and a changed pick changes the order" {
@@ -150,7 +120,7 @@ test "Esc goes back a step at a time, and a changed pick changes the order" {
   _ = player.press("\r{down}\r{down}\r")
   expect player.press(escape).contains("scp 'My Notes.txt' web1:/srv")
   expect player.press(escape).contains("scp 'My Notes.txt' ‹2›")
-  expect player.press("\x1b[A\r").contains("2 all web1:/srv")
+  expect player.press("{up}\r").contains("2 all web1:/srv")
   for _ in 0..2 { _ = player.press(escape) }
   expect player.app.outcome is none
   _ = player.press(escape)
@@ -160,12 +130,12 @@ test "Esc goes back a step at a time, and a changed pick changes the order" {
 test "whatever keys are pressed, what's accepted was shown, with the right label" (
   choices: List<u8>,
 ) {
-  var player = Player.new(history), screen = player.press("")
+  var player = Player.new(history, size: (70, 16)), screen = player.screen()
   for choice in choices.first_items(40) {
     events = player.session.active_events()
       + [:key(:char('b'), :plain), :key(:char('2'), :plain), :key(:backspace, :plain)]
     player.session.send_event(events[choice % events.size])
-    next_screen = player.press("")
+    next_screen = player.screen()
     if player.session.has_quit() { break }
     screen = next_screen
   }
@@ -173,7 +143,8 @@ test "whatever keys are pressed, what's accepted was shown, with the right label
   // Drawn keys seldom get to the end, so clear any filter that hides everything, and go on.
   for _ in 0..50 {
     if player.session.has_quit() { break }
-    next_screen = player.press(if screen.contains("Nothing matches") { "\x05\x7f" } else { "\r" })
+    next_screen =
+      player.press(if screen.contains("Nothing matches") { "\x05{backspace}" } else { "\r" })
     if not player.session.has_quit() { screen = next_screen }
   }
 
@@ -191,8 +162,7 @@ test "the values that she finds by name are the ones in the command" {
   var player = Player.new(history)
   screen = player.press("scp\r{file_filter}\r{target}\r")
   expect screen.contains(text) and screen.contains("NEW") == not history.has(text)
-  _ = player.press("\r")
-  expect player.has_accepted(text, is_new: not history.has(text))
+  expect player.prints("\r", text, is_new: not history.has(text))
 }
 
 // The smallest has room for a list's frame, filter and heading, one of its rows, and the keys.
@@ -205,34 +175,15 @@ test "the selected row is on the screen, whatever its size and the command's len
   length: u8,
 ) {
   long = "word ".repeat(Int(length))
-  var player = Player.new(["cp {long}a x", "cp {long}b y", "cp {long}c z"], (columns, rows))
-  expect player.press("").contains("3 cp")
+  var player = Player.new(["cp {long}a x", "cp {long}b y", "cp {long}c z"], size: (columns, rows))
+  expect player.screen().contains("3 cp")
   expect player.press("\r{down}{down}").contains("1 a")
   expect player.press("\r{down}{down}").contains("1 none y")
 }
 
 test "a screen of any size can be drawn" (columns: u8, rows: u8) {
-  var player = Player.new(history, (Int(columns), Int(rows)))
+  var player = Player.new(history, size: (Int(columns), Int(rows)))
   for keys in ["", "\r", "\r", "\r"] { _ = player.press(keys) }
-}
-
-// Returns the list's rows as they're drawn, from the last column's heading to the scroll bar.
-fn Player.listed(edit self) -> List<Text> {
-  lines = @render().text().lines().map(line => copy line)
-  heading = lines.find_where(line => line.starts_with("│   Uses ")) else return []
-  indent = if lines[heading].contains("With picks") { 20 } else { 9 }
-  var rows = List<Text>()
-  for line in lines[heading + 1..] {
-    inside = line.strip_suffix("│") else break
-    row = inside.trim_suffix("┃")["│".size + indent - 1..].trim_end()
-    if not row.is_empty() { rows.push(row) }
-  }
-
-  rows
-}
-
-fn Player.of(lines: [Text], size: (Int, Int) = (80, 24)) -> Player {
-  Player.new(lines.map(line => line[..]), size)
 }
 
 fn backup(day: Int) -> Text {
@@ -242,33 +193,27 @@ fn backup(day: Int) -> Text {
 
 test "long values show where they differ, on a short screen and after filtering too" {
   backups = List.filled_by(8, at => backup(at + 1))
-  var player = Player.of(backups), short = Player.of(backups, (80, 8))
-  _ = player.press("\r")
-  rows = player.listed()
+  var player = Player.new(backups), short = Player.new(backups, size: (80, 8))
+  rows = player.press("\r").labels()
   expect rows.size == 8 and rows.all(row => row.starts_with("s3://compa"))
   expect rows[0].contains("-12-08.dump") and rows[7].contains("-12-01.dump")
 
-  _ = short.press("\r")
-  expect short.listed() == rows[..3]
-  _ = short.press(down.repeat(7))
-  expect short.listed() == rows[5..]
+  expect short.press("\r").labels() == rows[..3]
+  expect short.press(down.repeat(7)).labels() == rows[5..]
 
-  _ = player.press("daily 12-03")
-  expect player.listed() == [rows[5]]
+  expect player.press("daily 12-03").labels() == [rows[5]]
   expect not player.press("\r").contains("NEW")
-  _ = player.press("\r")
-  expect player.has_accepted(backup(3), is_new: false)
+  expect player.prints("\r", backup(3), is_new: false)
 }
 
 test "a long value shows each place where it differs" {
   pairs = [("live", "mon"), ("live", "tue"), ("test", "mon"), ("test", "tue")]
-  var player = Player.of(pairs.map(((stage, day)) => {
+  var player = Player.new(pairs.map(((stage, day)) => {
     folder = "s3://company-backups-eu-west-1/databases/{stage}/postgres/shop/daily/full/compressed"
     "aws s3 cp {folder}/shop-{day}.dump ."
   }))
 
-  _ = player.press("\r")
-  rows = player.listed()
+  rows = player.press("\r").labels()
   for at, (stage, day) in pairs.reversed() {
     expect rows[at].contains("/{stage}/") and rows[at].contains("-{day}.")
   }
@@ -277,37 +222,38 @@ test "a long value shows each place where it differs" {
 test "long patterns show where they differ, and are whole if there's room" {
   start = "kubectl --kubeconfig /home/admin/.kube/production-eu-west-1.yaml --namespace shop"
   commands: List<Text> = ["{start} get pods | wc -l", "{start} get pods | sort"]
-  var player = Player.of(commands)
-  rows = player.listed()
+  var player = Player.new(commands)
+  rows = player.screen().labels()
   expect rows.size == 2 and rows.all(row => row.starts_with("kubectl --"))
   expect rows[0].contains("| sort") and rows[1].contains("| wc -l")
 
   player.session.resize((120, 24))
-  expect player.listed() == commands.reversed()
+  expect player.screen().labels() == commands.reversed()
 }
 
 // Returns what the screen has in the style, which a selected row would add to.
-fn Player.text_in(edit self, style: Style) -> List<Text> {
-  runs = @render().runs().flat_map(line => line.filter(run => run.style == style))
+fn text_in(frame: tui.Frame, style: Style) -> List<Text> {
+  runs = frame.runs().flat_map(line => line.filter(run => run.style == style))
   runs.map(run => run.text)
 }
 
 test "a pattern that's cut keeps the color of its gaps" {
   long = "--option=value ".repeat(8)
-  var player =
-    Player.of(["cp a {long}x -v", "cp b {long}y -v", "cp c {long}-z", "cp d {long}-z"], (80, 8))
-  expect player.listed()[1].contains("…") and player.listed()[1].ends_with("‹2› -v")
-  expect player.text_in(open_gap).filter(text => text.contains("‹")) == ["‹1›", "‹2›"]
+  var player = Player.new(
+    ["cp a {long}x -v", "cp b {long}y -v", "cp c {long}-z", "cp d {long}-z"],
+    size: (80, 8),
+  )
+  row = player.screen().labels()[1]
+  expect row.contains("…") and row.ends_with("‹2› -v")
+  expect text_in(player.render(), open_gap).filter(text => text.contains("‹")) == ["‹1›", "‹2›"]
 }
 
 test "the filter finds what's left out of a row" {
   (start, end) = ("s".repeat(100), "e".repeat(100))
-  var player = Player.of(["cat a{start}needle{end}", "cat b{start}{end}"])
-  _ = player.press("\rneedle")
-  [row] = player.listed() else panic("one row is left")
+  var player = Player.new(["cat a{start}needle{end}", "cat b{start}{end}"])
+  [row] = player.press("\rneedle").labels() else panic("one row is left")
   expect row.starts_with("as") and not row.contains("needle")
-  _ = player.press("\r\r")
-  expect player.has_accepted("cat a{start}needle{end}", is_new: false)
+  expect player.prints("\r\r", "cat a{start}needle{end}", is_new: false)
 }
 
 // A drawn row is the start of one long word, with a few of its characters replaced. No two of that
@@ -369,9 +315,8 @@ fn list_words(words: [Text], listing: Listing, columns: Int) -> (List<Text>, Int
     :second_gap => (latest_last.flat_map(word => ["cp a {word}", "cp b {word}"]), "\r\r", 22)
   }
 
-  var player = Player.of(lines, (columns, 24))
-  _ = player.press(keys)
-  (player.listed(), columns - margins)
+  var player = Player.new(lines, size: (columns, 24))
+  (player.press(keys).labels(), columns - margins)
 }
 
 fn check_cuts(variants: [Variant], listing: Listing, columns: Int) {
@@ -428,21 +373,11 @@ test "so does a row with seven such places, however far apart they are" {
   }
 }
 
-// Returns the rows of a gap's preview, which has none if the screen is short.
-fn Player.previewed(edit self) -> List<Text> {
-  screen = @render().text()
-  if not screen.starts_with("╭ Command ") { return [] }
-  inside = screen.cut_text("╰").0.lines()[1..]
-  inside.map(line => copy line.trim_prefix("│").trim_suffix("│").trim_end())
-}
-
 test "the preview of a very long command shows the selected value" {
   settings = List.filled_by(20, at => "-e SETTING_{(at + 1).zero_pad(2)}=some-long-value").join(" ")
-  var player = Player.of(["docker run --rm {settings} app:1", "docker run --rm {settings} app:2"])
-  _ = player.press("\r")
-  expect player.previewed().any(row => row.contains("app:2"))
-  _ = player.press(down)
-  expect player.previewed().any(row => row.contains("app:1"))
+  var player = Player.new(["docker run --rm {settings} app:1", "docker run --rm {settings} app:2"])
+  expect player.press("\r").preview().any(row => row.contains("app:2"))
+  expect player.press(down).preview().any(row => row.contains("app:1"))
 }
 
 // How many parts a stretch of a command has, and how long each is.
@@ -458,9 +393,9 @@ fn Stretch.text(self, letter: Str, joint: Str) -> Text {
 fn ink(text: Str) -> Text { text.replace(" ", "") }
 
 // Checks that the preview shows `value`, which is in the gap that's being filled in `whole`.
-fn Player.check_preview(edit self, whole: Str, value: Str, size: (Int, Int)) {
+fn check_preview(screen: Screen, whole: Str, value: Str, size: (Int, Int)) {
   (columns, rows) = (size.0 - 2, min(size.1 - 10, 5))
-  shown = ink(@previewed().join(""))
+  shown = ink(screen.preview().join(""))
   expect shown.is_empty() == (rows < 1)
   if rows < 1 { return }
 
@@ -480,9 +415,9 @@ test "a preview shows the gap that's being filled, and marks what it leaves out"
   (letter, joint) = each(("v", " "), ("v", "/"), ("v", ""), ("日", " "))
   (start, end) = (before.text("b", " "), after.text("a", " "))
   (long, short) = ("'<{inside.text(letter, joint)}>'", "'<short>'")
-  var player = Player.of(
+  var player = Player.new(
     ["cp old {start}{short} {end}last", "cp new {start}{long} {end}final"],
-    (columns, rows),
+    size: (columns, rows),
   )
 
   for (keys, values, current) in [
@@ -492,28 +427,24 @@ test "a preview shows the gap that's being filled, and marks what it leaves out"
     ("\r", ["new", short, "final"], 2),
     ("?", ["new", short, "‹3›"], 2),
   ] {
-    _ = player.press(keys)
     whole = "cp {values[0]} {start}{values[1]} {end}{values[2]}"
-    player.check_preview(whole, values[current], (columns, rows))
+    check_preview(player.press(keys), whole, values[current], (columns, rows))
   }
 }
 
 const lookalikes: List<Text> = ["ping web1", "ping web1\u{a0}", "ping web1\u{200b}"]
 
 test "an invisible character is shown by its bytes, and printed as it is" {
-  var player = Player.of(lookalikes)
-  _ = player.press("\r")
-  expect player.listed() == [`web1\xe2\x80\x8b`, `web1\xc2\xa0`, "web1"]
+  var player = Player.new(lookalikes)
+  expect player.press("\r").labels() == [`web1\xe2\x80\x8b`, `web1\xc2\xa0`, "web1"]
   screen = player.press("\r")
   expect screen.contains(`ping web1\xe2\x80\x8b`) and screen.contains("Used 1 time before")
-  _ = player.press("\r")
-  expect player.has_accepted("ping web1\u{200b}", is_new: false)
+  expect player.prints("\r", "ping web1\u{200b}", is_new: false)
 }
 
 test "other scripts are shown as they are" {
-  var player = Player.of(["cat Größe", "cat 日本"])
-  _ = player.press("\r")
-  expect player.listed() == ["日本", "Größe"]
+  var player = Player.new(["cat Größe", "cat 日本"])
+  expect player.press("\r").labels() == ["日本", "Größe"]
 }
 
 test "every screen spells such a character, and the filter finds it as it's typed or as it's shown" {
@@ -526,18 +457,17 @@ test "every screen spells such a character, and the filter finds it as it's type
     ("\u{e0041}", `\xf3\xa0\x81\x81`),
   )
   typed = each(hidden, spelled)
-  var player = Player.of(["cat{hidden} a{hidden}b", "cat{hidden} ab", "cat ab"])
+  var player = Player.new(["cat{hidden} a{hidden}b", "cat{hidden} ab", "cat ab"])
   command = "cat{spelled} a{spelled}b"
 
   screen = player.press("A{typed}b")
-  expect player.listed() == ["cat{spelled} ‹1›"] and screen.contains(command)
+  expect screen.labels() == ["cat{spelled} ‹1›"] and screen.contains(command)
   expect screen.contains("Filter: A{spelled}b")
 
-  _ = player.press("\ra{typed}B")
-  expect player.listed() == ["a{spelled}b"] and player.previewed() == [command]
+  expect player.press("\ra{typed}B").labels() == ["a{spelled}b"]
+    and player.screen().preview() == [command]
   expect player.press("\r").contains(command)
-  _ = player.press("\r")
-  expect player.has_accepted("cat{hidden} a{hidden}b", is_new: false)
+  expect player.prints("\r", "cat{hidden} a{hidden}b", is_new: false)
 }
 
 test "a tab that's pasted into the filter separates its words" {
@@ -545,49 +475,32 @@ test "a tab that's pasted into the filter separates its words" {
   expect player.press("\x1b[200~notes\tscp\x1b[201~").contains("1 of 3")
 }
 
-const up = "\x1b[A"
-const left = "\x1b[D"
-const backspace = "\x7f"
-
-// Opens the line unless it's open, and replaces what's in it.
-fn rewrite(value: Str) -> Text { "\t\x05\x15{value}" }
-
-// Starts at the first gap of a history's only pattern.
-fn Player.at_first_gap(lines: [Str], size: (Int, Int) = (80, 24)) -> Player {
-  var player = Player.new(lines, size)
-  expect player.app.catalog.patterns.size == 1
-  _ = player.press("\r")
-  player
-}
-
-fn Player.prints(edit self, keys: Str, text: Str, is_new: Bool = true) -> Bool {
-  _ = @press(keys)
-  @has_accepted(text, is_new)
-}
-
-const pings: List<Str> = ["ping -c 3 web01", "ping -c 3 web02"]
+const pings: List<Text> = ["ping -c 3 web01", "ping -c 3 web02"]
 
 test "Tab opens a line with the selected value, which is still open after going back" {
-  var player = Player.at_first_gap(pings)
-  list = player.press("")
+  var player = Player.new(pings)
+  player.open_only_pattern()
+  list = player.screen()
   expect list.contains("Tab write") and player.press("\t").contains("Write: web02 ")
-  _ = player.press("{backspace}{backspace}13")
-  expect player.previewed() == ["ping -c 3 web13"] and player.press("\r").contains("NEW")
+  expect player.press("{backspace}{backspace}13").preview() == ["ping -c 3 web13"]
+    and player.press("\r").contains("NEW")
   expect player.press(escape).contains("Write: web13 ")
-  expect player.press(escape) == list and player.previewed() == ["ping -c 3 web02"]
+  expect player.press(escape) == list and player.screen().preview() == ["ping -c 3 web02"]
 
   expect player.press("db7\r").contains("Nothing matches") and player.app.review is none
-  expect player.press("\t").contains("Write: db7 ") and player.prints("\r\r", "ping -c 3 db7")
+  expect player.press("\t").contains("Write: db7 ")
+    and player.prints("\r\r", "ping -c 3 db7", is_new: true)
 }
 
 test "a past value that's written isn't new" {
-  var player = Player.at_first_gap(pings)
+  var player = Player.new(pings)
+  player.open_only_pattern()
   screen = player.press("\t{backspace}1\r")
   expect screen.contains("Used 1 time before") and not screen.contains("NEW")
   expect player.prints("\r", "ping -c 3 web01", is_new: false)
 }
 
-const cats: List<Str> = ["cat a.txt | wc -l", "cat b.txt | wc -l"]
+const cats: List<Text> = ["cat a.txt | wc -l", "cat b.txt | wc -l"]
 
 test "a refused value stays on the line with its reason, on a short screen too" {
   (value, reason) = each(
@@ -601,17 +514,19 @@ test "a refused value stays on the line with its reason, on a short screen too" 
     ("#a", "comment"),
     ("-n", "option"),
   )
-  var player = Player.at_first_gap(cats, each((80, 24), (80, 6), (40, 6)))
+  var player = Player.new(cats, size: each((80, 24), (80, 6), (40, 6)))
+  player.open_only_pattern()
   expect not player.press(rewrite(value)).contains(reason)
   screen = player.press("\r")
   expect screen.contains(reason) and screen.contains("Write: {value.trim()}")
   expect player.press(left).contains(reason) and not player.press(rewrite("c")).contains(reason)
-  expect player.prints("\r\r", "cat c | wc -l")
+  expect player.prints("\r\r", "cat c | wc -l", is_new: true)
 }
 
 test "Esc drops a refused value and its reason" {
-  var player = Player.at_first_gap(cats)
-  list = player.press("")
+  var player = Player.new(cats)
+  player.open_only_pattern()
+  list = player.screen()
   _ = player.press("\t x\r")
   expect player.press(escape) == list and player.prints("\r\r", cats[1], is_new: false)
 }
@@ -619,42 +534,46 @@ test "Esc drops a refused value and its reason" {
 test "a value is printed as it was written, without the spaces around it" {
   value = each("'my notes.txt'", `my\ notes.txt`, "'a;b'", `"$HOME"/*.txt`, "c.txt", `c\ `, "' c '")
   space = each("", " ")
-  var player = Player.at_first_gap(cats)
-  expect player.prints(rewrite("{space}{value}{space}\r\r"), "cat {value} | wc -l")
+  var player = Player.new(cats)
+  player.open_only_pattern()
+  expect player.prints(rewrite("{space}{value}{space}\r\r"), "cat {value} | wc -l", is_new: true)
 }
 
 test "a variable can't become a program, nor a file a descriptor" {
-  var player = Player.at_first_gap(["LANG=C sort a>out", "LANG=de sort b>out"])
+  var player = Player.new(["LANG=C sort a>out", "LANG=de sort b>out"])
+  player.open_only_pattern()
   expect player.press(rewrite("rm\r")).contains("run as a program")
   expect player.press(rewrite("TZ=UTC\r")).contains("gap 2 of 2")
   expect player.press(rewrite("2\r")).contains("merge")
-  expect player.prints(rewrite("c2\r\r"), "TZ=UTC sort c2>out")
+  expect player.prints(rewrite("c2\r\r"), "TZ=UTC sort c2>out", is_new: true)
 }
 
 test "a comment can be rewritten, and one that's left alone keeps its last space" {
-  var player = Player.at_first_gap(["ls # one", "ls # two "])
+  var player = Player.new(["ls # one", "ls # two "])
+  player.open_only_pattern()
   if each(true, false) {
     expect player.prints("\t\r\r", "ls # two ", is_new: false)
   } else {
-    expect player.prints("\tor three \r\r", "ls # two or three")
+    expect player.prints("\tor three \r\r", "ls # two or three", is_new: true)
   }
 }
 
 test "the list is as it was after Esc, whatever was pressed in the line" {
-  var player = Player.of(List.filled_by(60, at => "ping web{at}"))
+  var player = Player.new(List.filled_by(60, at => "ping web{at}"))
   list = player.press("\rweb{down.repeat(40)}{up.repeat(3)}")
-  _ = player.press("\tx{up.repeat(30)}\x1b[5~\x1b[6~\x1b[6~\x1b[1;5H\x0e\x10\t{down}")
-  expect player.press("").contains("Write: web22x ") and player.press(escape) == list
+  screen =
+    player.press("\tx{up.repeat(30)}{page_up}{page_down}{page_down}\x1b[1;5H\x0e\x10\t{down}")
+  expect screen.contains("Write: web22x ") and player.press(escape) == list
   expect player.press("7").contains("Filter: web7")
 }
 
 test "each gap keeps its own line, and the cursor comes back at its end" {
-  var player = Player.at_first_gap(["cp a x", "cp b y"])
+  var player = Player.new(["cp a x", "cp b y"])
+  player.open_only_pattern()
   _ = player.press("\tc{left}\r\tz\r")
   for _ in 0..3 { _ = player.press(escape) }
-  expect player.press("d").contains("Write: bcd ") and player.previewed() == ["cp bcd ‹2›"]
-  _ = player.press(rewrite(""))
-  expect player.previewed() == ["cp ‹1› ‹2›"]
+  expect player.press("d").contains("Write: bcd ") and player.screen().preview() == ["cp bcd ‹2›"]
+  expect player.press(rewrite("")).preview() == ["cp ‹1› ‹2›"]
 }
 
 test "Tab opens nothing on the other screens" {
@@ -664,68 +583,72 @@ test "Tab opens nothing on the other screens" {
 
 test "a hidden character keeps its bytes from the filter to the line, and its spelling stays literal" {
   typed = each("\u{200c}", `\xe2\x80\x8c`)
-  var player = Player.at_first_gap(pings)
+  var player = Player.new(pings)
+  player.open_only_pattern()
   expect player.press("b{typed}c\x01a\t").contains(`Write: ab\xe2\x80\x8cc `)
-  expect player.prints("\r\r", "ping -c 3 ab{typed}c")
+  expect player.prints("\r\r", "ping -c 3 ab{typed}c", is_new: true)
 }
 
-// Returns a later gap's rows, each with its uses and what it says under "With picks".
-fn Player.rows_after(edit self, keys: Str) -> List<Text> {
-  lines = @press(keys).lines().map(line => copy line)
-  heading = lines.find_where(line => line.contains("Uses With picks")) else return []
-  rows = lines[heading + 1..].filter_map(line => line.strip_prefix("│")?.strip_suffix("│")?.trim())
-  rows.filter(row => not row.is_empty()).map(row => copy row)
-}
-
-const copies: List<Str> = ["cp a x", "cp b y", "cp c z"]
+const copies: List<Text> = ["cp a x", "cp b y", "cp c z"]
 
 test "a new value counts as the row that it began from, and a past one as its own" {
-  var player = Player.at_first_gap(copies)
-  expect player.rows_after("{down}{rewrite("new")}\r") == ["1 all y", "1 none z", "1 none x"]
+  var player = Player.new(copies)
+  player.open_only_pattern()
+  expect player.press("{down}{rewrite("new")}\r").rows() == ["1 all y", "1 none z", "1 none x"]
   _ = player.press(escape)
-  expect player.rows_after("{rewrite(" a ")}\r") == ["1 all x", "1 none z", "1 none y"]
+  expect player.press("{rewrite(" a ")}\r").rows() == ["1 all x", "1 none z", "1 none y"]
 }
 
 test "one that began from the filter went with nothing, unless it became a past one" {
-  var player = Player.at_first_gap(copies)
-  expect player.rows_after("an\t\r") == ["1 none z", "1 none y", "1 none x"]
+  var player = Player.new(copies)
+  player.open_only_pattern()
+  expect player.press("an\t\r").rows() == ["1 none z", "1 none y", "1 none x"]
   _ = player.press(escape)
-  expect player.rows_after("{backspace}\r") == ["1 all x", "1 none z", "1 none y"]
+  expect player.press("{backspace}\r").rows() == ["1 all x", "1 none z", "1 none y"]
+}
+
+fn install(file: Str, host: Str) -> Text {
+  "scp {file} {host}:/tmp/ && ssh {host} sudo install /tmp/{file} /opt/app/"
 }
 
 test "a new release and a new host are each carried to their later gap" {
-  install = "scp FILE HOST:/tmp/ && ssh HOST sudo install /tmp/FILE /opt/app/"
-  lines = [("app-1.1.tar.gz", "web01"), ("nginx.conf", "db02"), ("nginx.conf", "db02")].map(
-    ((file, host)) => install.replace("FILE", file).replace("HOST", host)
-  )
-  var player = Player.of(lines)
-  expect player.rows_after("\r{down}{rewrite("app-1.2.tar.gz")}\r")
+  lines = [
+    install("app-1.1.tar.gz", "web01"),
+    install("nginx.conf", "db02"),
+    install("nginx.conf", "db02"),
+  ]
+  var player = Player.new(lines)
+  expect player.press("\r{down}{rewrite("app-1.2.tar.gz")}\r").rows()
     == ["1 all web01:/tmp/", "2 none db02:/tmp/"]
-  expect player.rows_after(rewrite("web13:/tmp/\r"))
+  expect player.press(rewrite("web13:/tmp/\r")).rows()
     == ["carried web13", "1 all web01", "2 none db02"]
-  expect player.rows_after("\r")
+  expect player.press("\r").rows()
     == ["carried /tmp/app-1.2.tar.gz", "1 all /tmp/app-1.1.tar.gz", "2 none /tmp/nginx.conf"]
   expect player.press("\r").contains("NEW")
   expect player.prints(
     "\r",
     "scp app-1.2.tar.gz web13:/tmp/ && ssh web13 sudo install /tmp/app-1.2.tar.gz /opt/app/",
+    is_new: true,
   )
 }
 
-const logs: List<Str> = ["ssh web1 uptime > web1/web1.log", "ssh web10 uptime > web10/web10.log"]
+const logs: List<Text> = ["ssh web1 uptime > web1/web1.log", "ssh web10 uptime > web10/web10.log"]
 
 test "a rename goes when its pick is changed" {
-  var player = Player.at_first_gap(logs)
-  expect player.rows_after("{down}{rewrite("db3")}\r")
+  var player = Player.new(logs)
+  player.open_only_pattern()
+  expect player.press("{down}{rewrite("db3")}\r").rows()
     == ["carried db3/db3.log", "1 all web1/web1.log", "1 none web10/web10.log"]
   _ = player.press(escape)
-  expect player.rows_after(rewrite("web10\r")) == ["1 all web10/web10.log", "1 none web1/web1.log"]
+  expect player.press(rewrite("web10\r")).rows()
+    == ["1 all web10/web10.log", "1 none web1/web1.log"]
   expect player.press("\r").contains("Used 1 time before")
 }
 
 test "a value that began from the filter carries nothing" {
-  var player = Player.at_first_gap(logs)
-  expect player.rows_after("db3\t\r") == ["1 none web10/web10.log", "1 none web1/web1.log"]
+  var player = Player.new(logs)
+  player.open_only_pattern()
+  expect player.press("db3\t\r").rows() == ["1 none web10/web10.log", "1 none web1/web1.log"]
 }
 
 test "only one name of three characters or more is carried" {
@@ -736,148 +659,130 @@ test "only one name of three characters or more is carried" {
   ]
 
   for (keys, value, top, count) in cases {
-    var player =
-      Player.at_first_gap(["cp src/one.txt bak/src/one.txt", "cp db/two.txt bak/db/two.txt"])
-    rows = player.rows_after("{keys}{rewrite(value)}\r")
+    var player = Player.new(["cp src/one.txt bak/src/one.txt", "cp db/two.txt bak/db/two.txt"])
+    player.open_only_pattern()
+    rows = player.press("{keys}{rewrite(value)}\r").rows()
     expect rows[0] == top and rows.size == count
   }
 }
 
 test "a value is listed once, at its highest place" {
-  var player =
-    Player.at_first_gap(["scp f web01:/tmp/ && ssh web01 ls", "scp f db02:/tmp/ && ssh web13 ls"])
-  expect player.rows_after("{down}{rewrite("web13:/tmp/")}\r") == ["carried web13", "1 all web01"]
+  var player = Player.new(["scp f web01:/tmp/ && ssh web01 ls", "scp f db02:/tmp/ && ssh web13 ls"])
+  player.open_only_pattern()
+  expect player.press("{down}{rewrite("web13:/tmp/")}\r").rows() == ["carried web13", "1 all web01"]
   _ = player.press(escape)
-  expect player.rows_after(rewrite("web01.new:/tmp/\r"))
+  expect player.press(rewrite("web01.new:/tmp/\r")).rows()
     == ["carried web01.new", "1 all web01", "1 none web13"]
 
-  player = Player.at_first_gap(["cp one/ two", "cp six/ one"])
-  expect player.rows_after("{down}{rewrite("two/")}\r") == ["1 all two", "1 none one"]
+  player = Player.new(["cp one/ two", "cp six/ one"])
+  player.open_only_pattern()
+  expect player.press("{down}{rewrite("two/")}\r").rows() == ["1 all two", "1 none one"]
 }
 
 test "a carried value that would be refused isn't listed" {
-  var player = Player.at_first_gap(["cp ./two x/one>out", "cp ./one one>out"])
+  var player = Player.new(["cp ./two x/one>out", "cp ./one one>out"])
+  player.open_only_pattern()
   name = each("-n", "22")
-  expect player.rows_after(rewrite("./{name}\r"))
+  expect player.press(rewrite("./{name}\r")).rows()
     == ["1 all one", "carried x/{name}", "1 none x/one"]
 }
 
-const hosts: List<Str> = ["x db02: web13 db02.log", "x web01: web01 web01.log"]
+const hosts: List<Text> = ["x db02: web13 db02.log", "x web01: web01 web01.log"]
 
 test "a carried row can be filtered and picked, and counts as the row that it was made from" {
-  var player = Player.at_first_gap(hosts)
-  expect player.rows_after("{rewrite("new:")}\rNEW") == ["carried new"]
-  expect player.rows_after("\r") == ["carried new.log", "1 all web01.log", "1 none db02.log"]
-  expect player.prints("\r\r", "x new: new new.log")
+  var player = Player.new(hosts)
+  player.open_only_pattern()
+  expect player.press("{rewrite("new:")}\rNEW").rows() == ["carried new"]
+  expect player.press("\r").rows() == ["carried new.log", "1 all web01.log", "1 none db02.log"]
+  expect player.prints("\r\r", "x new: new new.log", is_new: true)
 }
 
 test "one that the gap has had before counts as itself, even if it's then edited" {
-  var player = Player.at_first_gap(hosts)
-  expect player.rows_after("{rewrite("web13:")}\r{each("", "\tx")}\r")
+  var player = Player.new(hosts)
+  player.open_only_pattern()
+  expect player.press("{rewrite("web13:")}\r{each("", "\tx")}\r").rows()
     == ["carried web13.log", "1 1 of 2 web01.log", "1 1 of 2 db02.log"]
 }
 
 test "editing a carried row renames the name that it showed" {
-  var player = Player.at_first_gap(["x db02 db02 new.log", "x web01 web01 web01.log"])
-  expect player.rows_after("{rewrite("new")}\r\ter\r")
+  var player = Player.new(["x db02 db02 new.log", "x web01 web01 web01.log"])
+  player.open_only_pattern()
+  expect player.press("{rewrite("new")}\r\ter\r").rows()
     == ["carried new.log", "1 all web01.log", "carried newer.log"]
 }
 
-fn Player.with_last(last: Size, lines: [Str]) -> Player {
-  Player {
-    app: App.new(Catalog.new(samples.entries(lines), last)),
-    session: ui.Session.new((80, 24)),
-  }
-}
-
-// Returns the list's rows, each with its uses.
-fn Player.counted_rows(edit self, keys: Str) -> List<Text> {
-  lines = @press(keys).lines().map(line => copy line)
-  heading = lines.find_where(line => line.starts_with("│ Uses ")) else return []
-  var rows = List<Text>()
-  for line in lines[heading + 1..] {
-    row = line.strip_prefix("│")?.strip_suffix("│")?.trim() else break
-    if not row.is_empty() { rows.push(row) }
-  }
-
-  rows
-}
-
-// Returns the title of the screen's first panel.
-fn Player.title(edit self) -> Text {
-  @press("").lines()[0].replace("─", "").replace("╭", "").replace("╮", "").trim()
-}
-
 test "only the patterns of the recent commands are listed, and the title says so" {
-  lines = ["ls -la", "ls -la", "ls -la", "ping web01", "ping web02", "df -h"]
-  var player = Player.with_last(3, lines), plain = Player.new(lines, (80, 24))
-  expect player.counted_rows("") == ["2 ping ‹1›", "1 df -h"]
-  expect player.title() == "Patterns in the last 3 commands" and player.press("").contains("2 of 2")
+  lines: List<Text> = ["ls -la", "ls -la", "ls -la", "ping web01", "ping web02", "df -h"]
+  var player = Player.new(lines, last: 3), plain = Player.new(lines)
+  expect player.screen().rows() == ["2 ping ‹1›", "1 df -h"]
+  expect player.screen().title() == "Patterns in the last 3 commands"
+    and player.screen().contains("2 of 2")
   expect player.press("ls").contains("Nothing matches")
   expect player.prints("{backspace}{backspace}\r\r\r", "ping web02", is_new: false)
 
-  expect plain.counted_rows("") == ["3 ls -la", "2 ping ‹1›", "1 df -h"]
-  expect plain.title() == "Patterns"
+  expect plain.screen().rows() == ["3 ls -la", "2 ping ‹1›", "1 df -h"]
+  expect plain.screen().title() == "Patterns"
 }
 
 test "the title has the number that was asked for" {
   (last, title) = each((1, "1 command"), (1000, "1,000 commands"))
-  var player = Player.with_last(last, history)
-  expect player.title() == "Patterns in the last {title}"
+  var player = Player.new(history, last: last)
+  expect player.screen().title() == "Patterns in the last {title}"
 }
 
 test "the uses, the example and the order of a gap's values go by the recent commands" {
-  lines = ["ping web01"].repeat(5) + ["ping web02", "ping web01", "ping web02"]
+  pinged = ["web01"].repeat(5) + ["web02", "web01", "web02"]
+  lines = pinged.map(host => "ping {host}")
   (last, uses, example, rows) = each(
     (3, 3, "ping web02", "2 web02, 1 web01"),
     (8, 8, "ping web01", "6 web01, 2 web02"),
     (1000, 8, "ping web01", "6 web01, 2 web02"),
   )
-  var player = Player.with_last(last, lines)
-  expect player.counted_rows("") == ["{uses} ping ‹1›"] and player.press("").contains(example)
-  expect player.counted_rows("\r").join(", ") == rows
+  var player = Player.new(lines, last: last)
+  expect player.screen().rows() == ["{uses} ping ‹1›"] and player.screen().contains(example)
+  expect player.press("\r").rows().join(", ") == rows
 }
 
 test "a tie in recent uses goes to the pattern that was used last" {
   (last, rows) = each((3, "2 df -h, 1 id"), (4, "2 df -h, 2 id"), (5, "3 id, 2 df -h"))
-  var player = Player.with_last(last, ["id", "id", "id", "id", "df -h", "id", "df -h"])
-  expect player.counted_rows("").join(", ") == rows
+  var player = Player.new(["id", "id", "id", "id", "df -h", "id", "df -h"], last: last)
+  expect player.screen().rows().join(", ") == rows
 }
 
 test "a name is carried among the recent commands" {
   var player =
-    Player.with_last(2, ["ls", "ssh web01 uptime > web01.log", "ssh web02 uptime > web02.log"])
-  expect player.counted_rows("") == ["2 ssh ‹1› uptime > ‹2›"]
-  expect player.rows_after("\r{rewrite("web13")}\r")
+    Player.new(["ls", "ssh web01 uptime > web01.log", "ssh web02 uptime > web02.log"], last: 2)
+  expect player.screen().rows() == ["2 ssh ‹1› uptime > ‹2›"]
+  expect player.press("\r{rewrite("web13")}\r").rows()
     == ["carried web13.log", "1 all web02.log", "1 none web01.log"]
-  expect player.prints("\r\r", "ssh web13 uptime > web13.log")
+  expect player.prints("\r\r", "ssh web13 uptime > web13.log", is_new: true)
 }
 
 test "an old command isn't found by the filter, but its values are offered and it isn't new" {
-  var player = Player.with_last(1, ["cp old x", "cp old x", "cp old x", "cp now y"])
-  expect player.press("").contains("cp now y") and player.press("old").contains("Nothing matches")
-  expect player.counted_rows("{backspace.repeat(3)}\r") == ["1 now", "0 old"]
-  expect player.rows_after("{down}\r") == ["0 all x", "1 none y"]
+  var player = Player.new(["cp old x", "cp old x", "cp old x", "cp now y"], last: 1)
+  expect player.screen().contains("cp now y") and player.press("old").contains("Nothing matches")
+  expect player.press("{backspace.repeat(3)}\r").rows() == ["1 now", "0 old"]
+  expect player.press("{down}\r").rows() == ["0 all x", "1 none y"]
   expect player.press("\r").contains("Used 3 times before")
   expect player.prints("\r", "cp old x", is_new: false)
 }
 
 test "a combination from a pattern that isn't listed isn't new either" {
-  var player = Player.with_last(2, ["cp a y | wc", "cp a x|wc", "cp b y|wc"])
-  expect player.counted_rows("") == ["2 cp ‹1› ‹2›|wc"]
+  var player = Player.new(["cp a y | wc", "cp a x|wc", "cp b y|wc"], last: 2)
+  expect player.screen().rows() == ["2 cp ‹1› ‹2›|wc"]
   expect player.prints("\ra\ry\r\r", "cp a y | wc", is_new: false)
 }
 
 test "the filter shows the recent command that it found" {
-  var player = Player.with_last(3, ["ssh web1", "ssh web1", "ssh db", "ssh db", "ssh web2"])
-  expect player.press("").contains("ssh db") and player.press("web").contains("ssh web2")
+  var player = Player.new(["ssh web1", "ssh web1", "ssh db", "ssh db", "ssh web2"], last: 3)
+  expect player.screen().contains("ssh db") and player.press("web").contains("ssh web2")
 }
 
 test "a row isn't cut to tell it from a pattern that isn't listed" {
   start = "echo {"a".repeat(100)}"
-  var player = Player.with_last(1, ["{start} | wc", "{start} | sort"])
-  var alone = Player.of(["{start} | sort"])
-  expect player.listed() == alone.listed()
+  var player = Player.new(["{start} | wc", "{start} | sort"], last: 1)
+  var alone = Player.new(["{start} | sort"])
+  expect player.screen().labels() == alone.screen().labels()
 }
 
 test "if all the commands are recent, only the title is different" (
@@ -885,47 +790,46 @@ test "if all the commands are recent, only the title is different" (
   extra: u8,
 ) {
   texts = lines.first_items(20).map(line => line.text()) + ["ls"]
-  var plain = Player.of(texts)
-  var player = Player.with_last(texts.size + extra % 3, texts.map(text => text[..]))
+  var plain = Player.new(texts)
+  var player = Player.new(texts, last: texts.size + extra % 3)
   for keys in ["", down, "a", "\r", down, "\r"] {
-    expect player.press(keys).lines()[1..] == plain.press(keys).lines()[1..]
+    expect player.press(keys).lines[1..] == plain.press(keys).lines[1..]
   }
 }
 
-fn install(file: Str, host: Str) -> Text {
-  "scp {file} {host}:/tmp/ && ssh {host} sudo install /tmp/{file} /opt/app/"
-}
-
-fn Player.with_releases() -> Player {
-  Player.of([install("app-1.0.tar.gz", "web02"), install("app-1.1.tar.gz", "web01")], (100, 24))
-}
+const releases: List<Text> = [
+  install("app-1.0.tar.gz", "web02"),
+  install("app-1.1.tar.gz", "web01"),
+]
 
 test "a past file that's sent to another past host is the one that's installed, on that host" {
-  var player = Player.with_releases()
-  expect player.rows_after("\rapp-1.1\rweb02\r") == ["1 1 of 2 web02", "1 1 of 2 web01"]
-  expect player.rows_after("\r") == ["1 1 of 3 /tmp/app-1.1.tar.gz", "1 2 of 3 /tmp/app-1.0.tar.gz"]
-  expect player.prints("\r\r", install("app-1.1.tar.gz", "web02"))
+  var player = Player.new(releases, size: (100, 24))
+  expect player.press("\rapp-1.1\rweb02\r").rows() == ["1 1 of 2 web02", "1 1 of 2 web01"]
+  expect player.press("\r").rows()
+    == ["1 1 of 3 /tmp/app-1.1.tar.gz", "1 2 of 3 /tmp/app-1.0.tar.gz"]
+  expect player.prints("\r\r", install("app-1.1.tar.gz", "web02"), is_new: true)
 }
 
 test "so is a new file that began from that one" {
-  var player = Player.with_releases()
-  expect player.rows_after("\rapp-1.1{rewrite("app-1.2.tar.gz")}\rweb02\r")[0] == "1 1 of 2 web02"
-  expect player.rows_after("\r") == [
+  var player = Player.new(releases, size: (100, 24))
+  expect player.press("\rapp-1.1{rewrite("app-1.2.tar.gz")}\rweb02\r").rows()[0] == "1 1 of 2 web02"
+  expect player.press("\r").rows() == [
     "carried /tmp/app-1.2.tar.gz",
     "1 1 of 3 /tmp/app-1.1.tar.gz",
     "1 2 of 3 /tmp/app-1.0.tar.gz",
   ]
-  expect player.prints("\r\r", install("app-1.2.tar.gz", "web02"))
+  expect player.prints("\r\r", install("app-1.2.tar.gz", "web02"), is_new: true)
 }
 
 test "a name doesn't lift a value above one that went with all the picks" {
-  var player = Player.of(["cp web.conf /etc/app.conf", "cp app.conf /etc/main"], (100, 24))
-  expect player.rows_after("\r\r") == ["1 all /etc/main", "1 none /etc/app.conf"]
+  var player = Player.new(["cp web.conf /etc/app.conf", "cp app.conf /etc/main"], size: (100, 24))
+  expect player.press("\r\r").rows() == ["1 all /etc/main", "1 none /etc/app.conf"]
 }
 
 test "a value that began from the filter gives no names" {
-  var player = Player.at_first_gap(["cp a x new.log", "cp b x old.log", "cp b y old.log"])
-  expect player.rows_after("new\t\rx\r") == ["1 1 of 2 old.log", "1 1 of 2 new.log"]
+  var player = Player.new(["cp a x new.log", "cp b x old.log", "cp b y old.log"])
+  player.open_only_pattern()
+  expect player.press("new\t\rx\r").rows() == ["1 1 of 2 old.log", "1 1 of 2 new.log"]
 }
 
 test "whichever past file and past host she picks, the top rows finish that job" (
@@ -937,7 +841,7 @@ test "whichever past file and past host she picks, the top rows finish that job"
     ((file, host)) => ("app-1.{file % 4}.tgz", "web0{host % 4}")
   )
   (file, host) = (jobs[file_pick % jobs.size].0, jobs[host_pick % jobs.size].1)
-  var player = Player.of(jobs.map(job => install(job.0, job.1)))
+  var player = Player.new(jobs.map(job => install(job.0, job.1)))
   expect player.prints(
     "\r{file}\r{host}\r\r\r\r",
     install(file, host),
@@ -945,11 +849,8 @@ test "whichever past file and past host she picks, the top rows finish that job"
   )
 }
 
-fn Player.from_bash_file(file: Str, last: Size? = none) -> Player {
-  Player {
-    app: App.new(Catalog.new(history_file.parse(file, :bash), last)),
-    session: ui.Session.new((100, 24)),
-  }
+fn bash_commands(file: Str) -> List<Text> {
+  history_file.parse(file, :bash).map(text => text.utf8_lossy())
 }
 
 fn timed(commands: [Text]) -> Text { commands.map(text => "#1700000001\n{text}\n").join("") }
@@ -960,19 +861,21 @@ test "commands are two patterns if they differ in a here-document, or in a progr
     ("cat > motd <<EOF\nhello @\nEOF", "bob", "al"),
   )
   commands: List<Text> = [text.replace("@", first), text.replace("@", second)]
-  var player = Player.from_bash_file(timed(commands))
-  expect player.counted_rows("") == commands.reversed().map(one => "1 {one.replace("\n", "↵")}")
+  var player = Player.new(bash_commands(timed(commands)), size: (100, 24))
+  expect player.screen().rows() == commands.reversed().map(one => "1 {one.replace("\n", "↵")}")
 }
 
 test "a here-document keeps its indentation, and another's makes no combination used" {
-  var player = Player.from_bash_file(timed([
+  file = timed([
     "cat > a.txt <<EOF\ndon't go\nEOF",
     "cat > b.txt <<EOF\ndon't go\nEOF",
     "cat > c.txt <<EOF\n  don't go\nEOF",
-  ]))
-  expect player.listed() == ["cat > ‹1› <<EOF↵don't go↵EOF", "cat > c.txt <<EOF↵  don't go↵EOF"]
-  expect player.counted_rows("").map(row => row.first_bytes(2)) == ["2 ", "1 "]
-  expect player.prints("\r{rewrite("c.txt")}\r\r", "cat > c.txt <<EOF\ndon't go\nEOF")
+  ])
+  var player = Player.new(bash_commands(file), size: (100, 24))
+  expect player.screen().labels()
+    == ["cat > ‹1› <<EOF↵don't go↵EOF", "cat > c.txt <<EOF↵  don't go↵EOF"]
+  expect player.screen().rows().map(row => row.first_bytes(2)) == ["2 ", "1 "]
+  expect player.prints("\r{rewrite("c.txt")}\r\r", "cat > c.txt <<EOF\ndon't go\nEOF", is_new: true)
 }
 
 test "a finished command doesn't swallow the untimed commands after it" {
@@ -982,15 +885,16 @@ test "a finished command doesn't swallow the untimed commands after it" {
     "for ((i=1; i<256; i<<=1)); do echo $i; done",
     `echo $$'a\'`,
   )
-  file = "#1700000001\n{first}\nid\nuptime\n"
-  var player = Player.from_bash_file(file), latest = Player.from_bash_file(file, last: 1)
-  expect player.counted_rows("") == ["1 uptime", "1 id", "1 {first}"]
-  expect latest.counted_rows("") == ["1 uptime"]
+  commands = bash_commands("#1700000001\n{first}\nid\nuptime\n")
+  var player = Player.new(commands), latest = Player.new(commands, last: 1)
+  expect player.screen().rows() == ["1 uptime", "1 id", "1 {first}"]
+  expect latest.screen().rows() == ["1 uptime"]
 }
 
 test "a value is refused if a process id or a comment leaves it open, and its lookalike is taken" {
   (open, closed) = each((`$$'a\' b'`, `$'a\' b'`), ("$(echo #)", "$(echo a#b)"))
-  var player = Player.at_first_gap(cats, (100, 24))
+  var player = Player.new(cats, size: (100, 24))
+  player.open_only_pattern()
   expect player.press(rewrite("{open}\r")).contains("left open")
-  expect player.prints(rewrite("{closed}\r\r"), "cat {closed} | wc -l")
+  expect player.prints(rewrite("{closed}\r\r"), "cat {closed} | wc -l", is_new: true)
 }
