@@ -1,17 +1,8 @@
 import ./history as history_file
 import ./keys { backspace, down, escape, left, page_down, page_up, rewrite, right, up }
 import ./samples { Sample }
-import ./view_tests/player { Player, Screen }
-
-const history: List<Text> = [
-  "scp app.tgz web1:/srv",
-  "scp app.tgz web1:/srv",
-  "scp app.tgz web2:/srv",
-  "scp 'My Notes.txt' backup:/home",
-  "uptime",
-  "uptime  ",
-  "ls",
-]
+import ./view_tests/histories { cats, history, install }
+import ./view_tests/player { Columns, Player, Rows }
 
 test "the patterns are listed with their uses, and an example of the selected one" {
   var player = Player.new(history)
@@ -165,10 +156,6 @@ test "the values that she finds by name are the ones in the command" {
   expect player.prints("\r", text, is_new: not history.has(text))
 }
 
-// The smallest has room for a list's frame, filter and heading, one of its rows, and the keys.
-type Columns = Int where 40 <= it <= 120
-type Rows = Int where 6 <= it <= 30
-
 test "the selected row is on the screen, whatever its size and the command's length" (
   columns: Columns,
   rows: Rows,
@@ -186,51 +173,6 @@ test "a screen of any size can be drawn" (columns: u8, rows: u8) {
   for keys in ["", "\r", "\r", "\r"] { _ = player.press(keys) }
 }
 
-fn backup(day: Int) -> Text {
-  folder = "s3://company-prod-backups-eu-west-1/databases/postgres/shop/daily/2026/12"
-  "aws s3 cp {folder}/shop-2026-12-0{day}.dump.gz /restore/"
-}
-
-test "long values show where they differ, on a short screen and after filtering too" {
-  backups = List.filled_by(8, at => backup(at + 1))
-  var player = Player.new(backups), short = Player.new(backups, size: (80, 8))
-  rows = player.press("\r").labels()
-  expect rows.size == 8 and rows.all(row => row.starts_with("s3://compa"))
-  expect rows[0].contains("-12-08.dump") and rows[7].contains("-12-01.dump")
-
-  expect short.press("\r").labels() == rows[..3]
-  expect short.press(down.repeat(7)).labels() == rows[5..]
-
-  expect player.press("daily 12-03").labels() == [rows[5]]
-  expect not player.press("\r").contains("NEW")
-  expect player.prints("\r", backup(3), is_new: false)
-}
-
-test "a long value shows each place where it differs" {
-  pairs = [("live", "mon"), ("live", "tue"), ("test", "mon"), ("test", "tue")]
-  var player = Player.new(pairs.map(((stage, day)) => {
-    folder = "s3://company-backups-eu-west-1/databases/{stage}/postgres/shop/daily/full/compressed"
-    "aws s3 cp {folder}/shop-{day}.dump ."
-  }))
-
-  rows = player.press("\r").labels()
-  for at, (stage, day) in pairs.reversed() {
-    expect rows[at].contains("/{stage}/") and rows[at].contains("-{day}.")
-  }
-}
-
-test "long patterns show where they differ, and are whole if there's room" {
-  start = "kubectl --kubeconfig /home/admin/.kube/production-eu-west-1.yaml --namespace shop"
-  commands: List<Text> = ["{start} get pods | wc -l", "{start} get pods | sort"]
-  var player = Player.new(commands)
-  rows = player.screen().labels()
-  expect rows.size == 2 and rows.all(row => row.starts_with("kubectl --"))
-  expect rows[0].contains("| sort") and rows[1].contains("| wc -l")
-
-  player.session.resize((120, 24))
-  expect player.screen().labels() == commands.reversed()
-}
-
 // Returns what the screen has in the style, which a selected row would add to.
 fn text_in(frame: tui.Frame, style: Style) -> List<Text> {
   runs = frame.runs().flat_map(line => line.filter(run => run.style == style))
@@ -246,228 +188,6 @@ test "a pattern that's cut keeps the color of its gaps" {
   row = player.screen().labels()[1]
   expect row.contains("…") and row.ends_with("‹2› -v")
   expect text_in(player.render(), open_gap).filter(text => text.contains("‹")) == ["‹1›", "‹2›"]
-}
-
-test "the filter finds what's left out of a row" {
-  (start, end) = ("s".repeat(100), "e".repeat(100))
-  var player = Player.new(["cat a{start}needle{end}", "cat b{start}{end}"])
-  [row] = player.press("\rneedle").labels() else panic("one row is left")
-  expect row.starts_with("as") and not row.contains("needle")
-  expect player.prints("\r\r", "cat a{start}needle{end}", is_new: false)
-}
-
-// A drawn row is the start of one long word, with a few of its characters replaced. No two of that
-// word's characters are the same, so a part that's shown can only have come from one place.
-type Position = Int where 0 <= it < 150
-data Variant { missing: Position, changes: [(Position, u8)?; 6] }
-
-// Each is one character to her, whatever its bytes and its width.
-const replacements: List<Text> = ["x", "y", "é", "è", "日", "e\u{301}", "❤\u{fe0f}", "\x01"]
-
-fn Variant.characters(self) -> List<Text> {
-  var characters = List.filled_by(150, at => "{Char.of(u32(0x100 + at)) else panic("a letter")}")
-  for change in @changes {
-    if change is some((at, pick)) { characters[at] = replacements[pick % replacements.size] }
-  }
-
-  characters[..150 - @missing]
-}
-
-fn as_shown(characters: [Text]) -> Text { characters.join("").replace("\x01", `\x01`) }
-
-// The places where the row first differs from another, the latest first.
-fn places_in(row: [Text], rows: [List<Text>]) -> List<Int> {
-  others = rows.filter(other => other != row)
-  others.map(other => Int(row.common_prefix(other).size)).sorted().reversed()
-}
-
-// The row's first ten characters and the surroundings of these places, and nothing more.
-fn least_cut(row: [Text], places: [Int]) -> Text {
-  var cut = ""
-  for at in 0..row.size {
-    if at < 10 or places.any(place => (at - place).abs() <= 5) {
-      cut.add(as_shown(row[at..at + 1]))
-    } else if not cut.ends_with("…") {
-      cut.add("…")
-    }
-  }
-
-  cut
-}
-
-// Whether `cut` is `whole` with a … for each part that's left out.
-fn is_cut_from(cut: Str, whole: Str) -> Bool {
-  (first, some(rest)) = cut.cut_text("…") else return cut == whole
-  after = whole.strip_prefix(first) else return false
-  not rest.starts_with("…") and any at in 1..=after.size {
-    after.slice(at, after.size) is some(tail) and is_cut_from(rest, tail)
-  }
-}
-
-type Listing = patterns | first_gap | second_gap
-
-// Returns how a list shows these words, and how many columns it has for each.
-fn list_words(words: [Text], listing: Listing, columns: Int) -> (List<Text>, Int) {
-  latest_last = words.reversed()
-  (lines, keys, margins) = match listing {
-    :patterns => (latest_last, "", 11)
-    :first_gap => (latest_last.map(word => "cat {word}"), "\r", 11)
-    :second_gap => (latest_last.flat_map(word => ["cp a {word}", "cp b {word}"]), "\r\r", 22)
-  }
-
-  var player = Player.new(lines, size: (columns, 24))
-  (player.press(keys).labels(), columns - margins)
-}
-
-fn check_cuts(variants: [Variant], listing: Listing, columns: Int) {
-  rows = Set.of(variants.first_items(8).map(variant => variant.characters())).keys()
-  if rows.size < 2 { return }
-  (listed, room) = list_words(rows.map(row => row.join("")), listing, columns)
-  expect listed.size == rows.size
-  for at, row in rows {
-    (whole, shown, places) = (as_shown(row), listed[at], places_in(row, rows))
-    if tui.display_width(whole) <= room {
-      expect shown == whole
-      continue
-    }
-
-    // The room is used up, but for less than the widest character.
-    expect is_cut_from(shown, whole) and tui.display_width(shown) > room - 4
-    expect shown.contains(as_shown([row[min(places[0], row.size - 1)]]))
-    for count in 1..=places.size {
-      least = least_cut(row, places[..count])
-      if tui.display_width(least) > room { break }
-      for part in least.split_text("…") { expect shown.contains(part) }
-    }
-  }
-}
-
-test "a row shows its start and the places where it differs, as many of the later ones as fit" (
-  first: Variant,
-  others: List<Variant>,
-  listing: Listing,
-  columns: Columns,
-) {
-  // Each row has the changes of the one before it but for one, so that they part in many places.
-  var variants: List<Variant> = [first]
-  for at, other in others {
-    var next = variants[at]
-    next.changes[at % 6] = other.changes[0]
-    variants.push(
-      if other.changes[1] is none { next } else { Variant { ..next, missing: other.missing } }
-    )
-  }
-
-  check_cuts(variants, listing, each(columns, 80))
-}
-
-test "so does a row with seven such places, however far apart they are" {
-  (listing, columns) = (each(Listing.all), each(40, 60, 80))
-  for distance in 1..=20 {
-    variants = List.filled_by(8, at => Variant {
-      missing: 0,
-      changes: [(149 - at * distance, u8(at)), none, none, none, none, none],
-    })
-
-    check_cuts(variants, listing, columns)
-  }
-}
-
-test "the preview of a very long command shows the selected value" {
-  settings = List.filled_by(20, at => "-e SETTING_{(at + 1).zero_pad(2)}=some-long-value").join(" ")
-  var player = Player.new(["docker run --rm {settings} app:1", "docker run --rm {settings} app:2"])
-  expect player.press("\r").preview().any(row => row.contains("app:2"))
-  expect player.press(down).preview().any(row => row.contains("app:1"))
-}
-
-// How many parts a stretch of a command has, and how long each is.
-data Stretch { parts: PartCount, part_size: PartSize }
-type PartCount = Int where 0 <= it <= 12
-type PartSize = Int where 1 <= it <= 70
-
-fn Stretch.text(self, letter: Str, joint: Str) -> Text {
-  "{letter.repeat(@part_size)}{joint}".repeat(@parts)
-}
-
-// A row can end at any space, so what's shown is compared without them.
-fn ink(text: Str) -> Text { text.replace(" ", "") }
-
-// Checks that the preview shows `value`, which is in the gap that's being filled in `whole`.
-fn check_preview(screen: Screen, whole: Str, value: Str, size: (Int, Int)) {
-  (columns, rows) = (size.0 - 2, min(size.1 - 10, 5))
-  shown = ink(screen.preview().join(""))
-  expect shown.is_empty() == (rows < 1)
-  if rows < 1 { return }
-
-  // Each row can waste a column before a wide character, and the ellipses take two.
-  room = (columns - 1) * rows - 1
-  expect is_cut_from(shown, ink(whole))
-  expect shown.contains(ink(tui.truncate(value, room).trim_suffix("…")))
-}
-
-test "a preview shows the gap that's being filled, and marks what it leaves out" (
-  before: Stretch,
-  inside: Stretch,
-  after: Stretch,
-  columns: Columns,
-  rows: Rows,
-) {
-  (letter, joint) = each(("v", " "), ("v", "/"), ("v", ""), ("日", " "))
-  (start, end) = (before.text("b", " "), after.text("a", " "))
-  (long, short) = ("'<{inside.text(letter, joint)}>'", "'<short>'")
-  var player = Player.new(
-    ["cp old {start}{short} {end}last", "cp new {start}{long} {end}final"],
-    size: (columns, rows),
-  )
-
-  for (keys, values, current) in [
-    ("\r", ["new", "‹2›", "‹3›"], 0),
-    ("\r", ["new", long[..], "‹3›"], 1),
-    (down, ["new", short, "‹3›"], 1),
-    ("\r", ["new", short, "final"], 2),
-    ("?", ["new", short, "‹3›"], 2),
-  ] {
-    whole = "cp {values[0]} {start}{values[1]} {end}{values[2]}"
-    check_preview(player.press(keys), whole, values[current], (columns, rows))
-  }
-}
-
-const lookalikes: List<Text> = ["ping web1", "ping web1\u{a0}", "ping web1\u{200b}"]
-
-test "an invisible character is shown by its bytes, and printed as it is" {
-  var player = Player.new(lookalikes)
-  expect player.press("\r").labels() == [`web1\xe2\x80\x8b`, `web1\xc2\xa0`, "web1"]
-  screen = player.press("\r")
-  expect screen.contains(`ping web1\xe2\x80\x8b`) and screen.contains("Used 1 time before")
-  expect player.prints("\r", "ping web1\u{200b}", is_new: false)
-}
-
-test "other scripts are shown as they are" {
-  var player = Player.new(["cat Größe", "cat 日本"])
-  expect player.press("\r").labels() == ["日本", "Größe"]
-}
-
-test "every screen spells such a character, and the filter finds it as it's typed or as it's shown" {
-  (hidden, spelled) = each(
-    ("\u{a0}", `\xc2\xa0`),
-    ("\u{ad}", `\xc2\xad`),
-    ("\u{200d}", `\xe2\x80\x8d`),
-    ("\u{3000}", `\xe3\x80\x80`),
-    ("\u{feff}", `\xef\xbb\xbf`),
-    ("\u{e0041}", `\xf3\xa0\x81\x81`),
-  )
-  typed = each(hidden, spelled)
-  var player = Player.new(["cat{hidden} a{hidden}b", "cat{hidden} ab", "cat ab"])
-  command = "cat{spelled} a{spelled}b"
-
-  screen = player.press("A{typed}b")
-  expect screen.labels() == ["cat{spelled} ‹1›"] and screen.contains(command)
-  expect screen.contains("Filter: A{spelled}b")
-
-  expect player.press("\ra{typed}B").labels() == ["a{spelled}b"]
-    and player.screen().preview() == [command]
-  expect player.press("\r").contains(command)
-  expect player.prints("\r", "cat{hidden} a{hidden}b", is_new: false)
 }
 
 test "a tab that's pasted into the filter separates its words" {
@@ -499,8 +219,6 @@ test "a past value that's written isn't new" {
   expect screen.contains("Used 1 time before") and not screen.contains("NEW")
   expect player.prints("\r", "ping -c 3 web01", is_new: false)
 }
-
-const cats: List<Text> = ["cat a.txt | wc -l", "cat b.txt | wc -l"]
 
 test "a refused value stays on the line with its reason, on a short screen too" {
   (value, reason) = each(
@@ -605,10 +323,6 @@ test "one that began from the filter went with nothing, unless it became a past 
   expect player.press("an\t\r").rows() == ["1 none z", "1 none y", "1 none x"]
   _ = player.press(escape)
   expect player.press("{backspace}\r").rows() == ["1 all x", "1 none z", "1 none y"]
-}
-
-fn install(file: Str, host: Str) -> Text {
-  "scp {file} {host}:/tmp/ && ssh {host} sudo install /tmp/{file} /opt/app/"
 }
 
 test "a new release and a new host are each carried to their later gap" {

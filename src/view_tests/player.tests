@@ -6,6 +6,10 @@ import ../catalog { Catalog }
 import ../value_input { Field }
 import ../view
 
+// The smallest has room for a list's frame, filter and heading, one of its rows, and the keys.
+pub type Columns = Int where 40 <= it <= 120
+pub type Rows = Int where 6 <= it <= 30
+
 pub data Player { app: App, session: ui.Session, field: Field }
 
 // `last` is the N of --last, and `size` is the screen's columns and rows.

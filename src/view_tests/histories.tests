@@ -1,0 +1,17 @@
+// The histories that several subjects use.
+
+pub const history: List<Text> = [
+  "scp app.tgz web1:/srv",
+  "scp app.tgz web1:/srv",
+  "scp app.tgz web2:/srv",
+  "scp 'My Notes.txt' backup:/home",
+  "uptime",
+  "uptime  ",
+  "ls",
+]
+
+pub const cats: List<Text> = ["cat a.txt | wc -l", "cat b.txt | wc -l"]
+
+pub fn install(file: Str, host: Str) -> Text {
+  "scp {file} {host}:/tmp/ && ssh {host} sudo install /tmp/{file} /opt/app/"
+}
