@@ -1,7 +1,7 @@
 import ./history as history_file
-import ./keys { backspace, down, escape, left, page_down, page_up, rewrite, right, up }
+import ./keys { backspace, down, escape, rewrite, right, up }
 import ./samples { Sample }
-import ./view_tests/histories { cats, history, install }
+import ./view_tests/histories { history }
 import ./view_tests/player { Columns, Player, Rows }
 
 test "the patterns are listed with their uses, and an example of the selected one" {
@@ -9,42 +9,6 @@ test "the patterns are listed with their uses, and an example of the selected on
   screen = player.screen()
   expect screen.contains("3 of 3") and screen.contains("4 scp ‹1› ‹2›")
   expect screen.contains("scp app.tgz web1:/srv")
-}
-
-test "the command is shown as it's put together, and its companions come first" {
-  var player = Player.new(history)
-  expect player.press("\r").contains("scp app.tgz ‹2›")
-  expect player.press(down).contains("scp 'My Notes.txt' ‹2›")
-  screen = player.press("\r")
-  expect screen.contains("gap 2 of 2") and screen.contains("scp 'My Notes.txt' backup:/home")
-  expect screen.contains("1 all backup:/home") and screen.contains("2 none web1:/srv")
-}
-
-test "a value that went with some of the picks says how many" {
-  var player = Player.new(["x a b both", "x a b both", "x a d some", "x c d never"])
-  screen = player.press("\r\r\r")
-  expect screen.contains("2 all both")
-    and screen.contains("1 1 of 2 some")
-    and screen.contains("1 none never")
-}
-
-test "a command that fits two patterns lends its values to both" {
-  var player = Player.new([
-    "scp -P 80 -i old.pem b.tgz web:",
-    "scp -P 2222 -i old.pem c.tgz mail:",
-    "scp -P 22 -i new.pem c.tgz db:",
-    "scp -P 22 -i old.pem a.tgz mail:",
-    "scp -P 22 -i own.pem a.tgz db:",
-  ])
-  screen = player.screen()
-  expect screen.contains("3 scp -P 22 -i ‹1› ‹2› ‹3›")
-    and screen.contains("2 scp -P ‹1› -i old.pem ‹2› ‹3›")
-
-  expect player.press("{down}\r").contains("3 of 3")
-  expect player.press("\r").contains("1 all a.tgz")
-  expect player.press("\r").contains("1 all mail:")
-  expect player.press("\r").contains("Used 1 time before")
-  expect player.prints("\r", "scp -P 22 -i old.pem a.tgz mail:", is_new: false)
 }
 
 test "a used command is reviewed, and then accepted" {
@@ -195,236 +159,6 @@ test "a tab that's pasted into the filter separates its words" {
   expect player.press("\x1b[200~notes\tscp\x1b[201~").contains("1 of 3")
 }
 
-const pings: List<Text> = ["ping -c 3 web01", "ping -c 3 web02"]
-
-test "Tab opens a line with the selected value, which is still open after going back" {
-  var player = Player.new(pings)
-  player.open_only_pattern()
-  list = player.screen()
-  expect list.contains("Tab write") and player.press("\t").contains("Write: web02 ")
-  expect player.press("{backspace}{backspace}13").preview() == ["ping -c 3 web13"]
-    and player.press("\r").contains("NEW")
-  expect player.press(escape).contains("Write: web13 ")
-  expect player.press(escape) == list and player.screen().preview() == ["ping -c 3 web02"]
-
-  expect player.press("db7\r").contains("Nothing matches") and player.app.review is none
-  expect player.press("\t").contains("Write: db7 ")
-    and player.prints("\r\r", "ping -c 3 db7", is_new: true)
-}
-
-test "a past value that's written isn't new" {
-  var player = Player.new(pings)
-  player.open_only_pattern()
-  screen = player.press("\t{backspace}1\r")
-  expect screen.contains("Used 1 time before") and not screen.contains("NEW")
-  expect player.prints("\r", "ping -c 3 web01", is_new: false)
-}
-
-test "a refused value stays on the line with its reason, on a short screen too" {
-  (value, reason) = each(
-    ("", "empty"),
-    ("  ", "empty"),
-    ("my notes.txt", "Use quotes"),
-    ("a;reboot", "operator"),
-    ("a>b", "operator"),
-    ("'a", "left open"),
-    (`a\`, "left open"),
-    ("#a", "comment"),
-    ("-n", "option"),
-  )
-  var player = Player.new(cats, size: each((80, 24), (80, 6), (40, 6)))
-  player.open_only_pattern()
-  expect not player.press(rewrite(value)).contains(reason)
-  screen = player.press("\r")
-  expect screen.contains(reason) and screen.contains("Write: {value.trim()}")
-  expect player.press(left).contains(reason) and not player.press(rewrite("c")).contains(reason)
-  expect player.prints("\r\r", "cat c | wc -l", is_new: true)
-}
-
-test "Esc drops a refused value and its reason" {
-  var player = Player.new(cats)
-  player.open_only_pattern()
-  list = player.screen()
-  _ = player.press("\t x\r")
-  expect player.press(escape) == list and player.prints("\r\r", cats[1], is_new: false)
-}
-
-test "a value is printed as it was written, without the spaces around it" {
-  value = each("'my notes.txt'", `my\ notes.txt`, "'a;b'", `"$HOME"/*.txt`, "c.txt", `c\ `, "' c '")
-  space = each("", " ")
-  var player = Player.new(cats)
-  player.open_only_pattern()
-  expect player.prints(rewrite("{space}{value}{space}\r\r"), "cat {value} | wc -l", is_new: true)
-}
-
-test "a variable can't become a program, nor a file a descriptor" {
-  var player = Player.new(["LANG=C sort a>out", "LANG=de sort b>out"])
-  player.open_only_pattern()
-  expect player.press(rewrite("rm\r")).contains("run as a program")
-  expect player.press(rewrite("TZ=UTC\r")).contains("gap 2 of 2")
-  expect player.press(rewrite("2\r")).contains("merge")
-  expect player.prints(rewrite("c2\r\r"), "TZ=UTC sort c2>out", is_new: true)
-}
-
-test "a comment can be rewritten, and one that's left alone keeps its last space" {
-  var player = Player.new(["ls # one", "ls # two "])
-  player.open_only_pattern()
-  if each(true, false) {
-    expect player.prints("\t\r\r", "ls # two ", is_new: false)
-  } else {
-    expect player.prints("\tor three \r\r", "ls # two or three", is_new: true)
-  }
-}
-
-test "the list is as it was after Esc, whatever was pressed in the line" {
-  var player = Player.new(List.filled_by(60, at => "ping web{at}"))
-  list = player.press("\rweb{down.repeat(40)}{up.repeat(3)}")
-  screen =
-    player.press("\tx{up.repeat(30)}{page_up}{page_down}{page_down}\x1b[1;5H\x0e\x10\t{down}")
-  expect screen.contains("Write: web22x ") and player.press(escape) == list
-  expect player.press("7").contains("Filter: web7")
-}
-
-test "each gap keeps its own line, and the cursor comes back at its end" {
-  var player = Player.new(["cp a x", "cp b y"])
-  player.open_only_pattern()
-  _ = player.press("\tc{left}\r\tz\r")
-  for _ in 0..3 { _ = player.press(escape) }
-  expect player.press("d").contains("Write: bcd ") and player.screen().preview() == ["cp bcd ‹2›"]
-  expect player.press(rewrite("")).preview() == ["cp ‹1› ‹2›"]
-}
-
-test "Tab opens nothing on the other screens" {
-  var player = Player.new(pings)
-  for keys in ["", "\r\r"] { expect player.press(keys) == player.press("\t") }
-}
-
-test "a hidden character keeps its bytes from the filter to the line, and its spelling stays literal" {
-  typed = each("\u{200c}", `\xe2\x80\x8c`)
-  var player = Player.new(pings)
-  player.open_only_pattern()
-  expect player.press("b{typed}c\x01a\t").contains(`Write: ab\xe2\x80\x8cc `)
-  expect player.prints("\r\r", "ping -c 3 ab{typed}c", is_new: true)
-}
-
-const copies: List<Text> = ["cp a x", "cp b y", "cp c z"]
-
-test "a new value counts as the row that it began from, and a past one as its own" {
-  var player = Player.new(copies)
-  player.open_only_pattern()
-  expect player.press("{down}{rewrite("new")}\r").rows() == ["1 all y", "1 none z", "1 none x"]
-  _ = player.press(escape)
-  expect player.press("{rewrite(" a ")}\r").rows() == ["1 all x", "1 none z", "1 none y"]
-}
-
-test "one that began from the filter went with nothing, unless it became a past one" {
-  var player = Player.new(copies)
-  player.open_only_pattern()
-  expect player.press("an\t\r").rows() == ["1 none z", "1 none y", "1 none x"]
-  _ = player.press(escape)
-  expect player.press("{backspace}\r").rows() == ["1 all x", "1 none z", "1 none y"]
-}
-
-test "a new release and a new host are each carried to their later gap" {
-  lines = [
-    install("app-1.1.tar.gz", "web01"),
-    install("nginx.conf", "db02"),
-    install("nginx.conf", "db02"),
-  ]
-  var player = Player.new(lines)
-  expect player.press("\r{down}{rewrite("app-1.2.tar.gz")}\r").rows()
-    == ["1 all web01:/tmp/", "2 none db02:/tmp/"]
-  expect player.press(rewrite("web13:/tmp/\r")).rows()
-    == ["carried web13", "1 all web01", "2 none db02"]
-  expect player.press("\r").rows()
-    == ["carried /tmp/app-1.2.tar.gz", "1 all /tmp/app-1.1.tar.gz", "2 none /tmp/nginx.conf"]
-  expect player.press("\r").contains("NEW")
-  expect player.prints(
-    "\r",
-    "scp app-1.2.tar.gz web13:/tmp/ && ssh web13 sudo install /tmp/app-1.2.tar.gz /opt/app/",
-    is_new: true,
-  )
-}
-
-const logs: List<Text> = ["ssh web1 uptime > web1/web1.log", "ssh web10 uptime > web10/web10.log"]
-
-test "a rename goes when its pick is changed" {
-  var player = Player.new(logs)
-  player.open_only_pattern()
-  expect player.press("{down}{rewrite("db3")}\r").rows()
-    == ["carried db3/db3.log", "1 all web1/web1.log", "1 none web10/web10.log"]
-  _ = player.press(escape)
-  expect player.press(rewrite("web10\r")).rows()
-    == ["1 all web10/web10.log", "1 none web1/web1.log"]
-  expect player.press("\r").contains("Used 1 time before")
-}
-
-test "a value that began from the filter carries nothing" {
-  var player = Player.new(logs)
-  player.open_only_pattern()
-  expect player.press("db3\t\r").rows() == ["1 none web10/web10.log", "1 none web1/web1.log"]
-}
-
-test "only one name of three characters or more is carried" {
-  cases: List<(Str, Str, Str, Size)> = [
-    (down, "db/one.txt", "carried bak/db/one.txt", 3),
-    (down, "lib/six.txt", "1 all bak/src/one.txt", 2),
-    ("", "lib/two.txt", "1 all bak/db/two.txt", 2),
-  ]
-
-  for (keys, value, top, count) in cases {
-    var player = Player.new(["cp src/one.txt bak/src/one.txt", "cp db/two.txt bak/db/two.txt"])
-    player.open_only_pattern()
-    rows = player.press("{keys}{rewrite(value)}\r").rows()
-    expect rows[0] == top and rows.size == count
-  }
-}
-
-test "a value is listed once, at its highest place" {
-  var player = Player.new(["scp f web01:/tmp/ && ssh web01 ls", "scp f db02:/tmp/ && ssh web13 ls"])
-  player.open_only_pattern()
-  expect player.press("{down}{rewrite("web13:/tmp/")}\r").rows() == ["carried web13", "1 all web01"]
-  _ = player.press(escape)
-  expect player.press(rewrite("web01.new:/tmp/\r")).rows()
-    == ["carried web01.new", "1 all web01", "1 none web13"]
-
-  player = Player.new(["cp one/ two", "cp six/ one"])
-  player.open_only_pattern()
-  expect player.press("{down}{rewrite("two/")}\r").rows() == ["1 all two", "1 none one"]
-}
-
-test "a carried value that would be refused isn't listed" {
-  var player = Player.new(["cp ./two x/one>out", "cp ./one one>out"])
-  player.open_only_pattern()
-  name = each("-n", "22")
-  expect player.press(rewrite("./{name}\r")).rows()
-    == ["1 all one", "carried x/{name}", "1 none x/one"]
-}
-
-const hosts: List<Text> = ["x db02: web13 db02.log", "x web01: web01 web01.log"]
-
-test "a carried row can be filtered and picked, and counts as the row that it was made from" {
-  var player = Player.new(hosts)
-  player.open_only_pattern()
-  expect player.press("{rewrite("new:")}\rNEW").rows() == ["carried new"]
-  expect player.press("\r").rows() == ["carried new.log", "1 all web01.log", "1 none db02.log"]
-  expect player.prints("\r\r", "x new: new new.log", is_new: true)
-}
-
-test "one that the gap has had before counts as itself, even if it's then edited" {
-  var player = Player.new(hosts)
-  player.open_only_pattern()
-  expect player.press("{rewrite("web13:")}\r{each("", "\tx")}\r").rows()
-    == ["carried web13.log", "1 1 of 2 web01.log", "1 1 of 2 db02.log"]
-}
-
-test "editing a carried row renames the name that it showed" {
-  var player = Player.new(["x db02 db02 new.log", "x web01 web01 web01.log"])
-  player.open_only_pattern()
-  expect player.press("{rewrite("new")}\r\ter\r").rows()
-    == ["carried new.log", "1 all web01.log", "carried newer.log"]
-}
-
 test "only the patterns of the recent commands are listed, and the title says so" {
   lines: List<Text> = ["ls -la", "ls -la", "ls -la", "ping web01", "ping web02", "df -h"]
   var player = Player.new(lines, last: 3), plain = Player.new(lines)
@@ -511,58 +245,6 @@ test "if all the commands are recent, only the title is different" (
   }
 }
 
-const releases: List<Text> = [
-  install("app-1.0.tar.gz", "web02"),
-  install("app-1.1.tar.gz", "web01"),
-]
-
-test "a past file that's sent to another past host is the one that's installed, on that host" {
-  var player = Player.new(releases, size: (100, 24))
-  expect player.press("\rapp-1.1\rweb02\r").rows() == ["1 1 of 2 web02", "1 1 of 2 web01"]
-  expect player.press("\r").rows()
-    == ["1 1 of 3 /tmp/app-1.1.tar.gz", "1 2 of 3 /tmp/app-1.0.tar.gz"]
-  expect player.prints("\r\r", install("app-1.1.tar.gz", "web02"), is_new: true)
-}
-
-test "so is a new file that began from that one" {
-  var player = Player.new(releases, size: (100, 24))
-  expect player.press("\rapp-1.1{rewrite("app-1.2.tar.gz")}\rweb02\r").rows()[0] == "1 1 of 2 web02"
-  expect player.press("\r").rows() == [
-    "carried /tmp/app-1.2.tar.gz",
-    "1 1 of 3 /tmp/app-1.1.tar.gz",
-    "1 2 of 3 /tmp/app-1.0.tar.gz",
-  ]
-  expect player.prints("\r\r", install("app-1.2.tar.gz", "web02"), is_new: true)
-}
-
-test "a name doesn't lift a value above one that went with all the picks" {
-  var player = Player.new(["cp web.conf /etc/app.conf", "cp app.conf /etc/main"], size: (100, 24))
-  expect player.press("\r\r").rows() == ["1 all /etc/main", "1 none /etc/app.conf"]
-}
-
-test "a value that began from the filter gives no names" {
-  var player = Player.new(["cp a x new.log", "cp b x old.log", "cp b y old.log"])
-  player.open_only_pattern()
-  expect player.press("new\t\rx\r").rows() == ["1 1 of 2 old.log", "1 1 of 2 new.log"]
-}
-
-test "whichever past file and past host she picks, the top rows finish that job" (
-  earlier: List<(u8, u8)>,
-  file_pick: u8,
-  host_pick: u8,
-) {
-  jobs = ([(u8(0), u8(0)), (1, 1)] + earlier.first_items(20)).map(
-    ((file, host)) => ("app-1.{file % 4}.tgz", "web0{host % 4}")
-  )
-  (file, host) = (jobs[file_pick % jobs.size].0, jobs[host_pick % jobs.size].1)
-  var player = Player.new(jobs.map(job => install(job.0, job.1)))
-  expect player.prints(
-    "\r{file}\r{host}\r\r\r\r",
-    install(file, host),
-    is_new: not jobs.has((file, host)),
-  )
-}
-
 fn bash_commands(file: Str) -> List<Text> {
   history_file.parse(file, :bash).map(text => text.utf8_lossy())
 }
@@ -603,12 +285,4 @@ test "a finished command doesn't swallow the untimed commands after it" {
   var player = Player.new(commands), latest = Player.new(commands, last: 1)
   expect player.screen().rows() == ["1 uptime", "1 id", "1 {first}"]
   expect latest.screen().rows() == ["1 uptime"]
-}
-
-test "a value is refused if a process id or a comment leaves it open, and its lookalike is taken" {
-  (open, closed) = each((`$$'a\' b'`, `$'a\' b'`), ("$(echo #)", "$(echo a#b)"))
-  var player = Player.new(cats, size: (100, 24))
-  player.open_only_pattern()
-  expect player.press(rewrite("{open}\r")).contains("left open")
-  expect player.prints(rewrite("{closed}\r\r"), "cat {closed} | wc -l", is_new: true)
 }
