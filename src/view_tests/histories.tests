@@ -10,8 +10,6 @@ pub const history: List<Text> = [
   "ls",
 ]
 
-pub const cats: List<Text> = ["cat a.txt | wc -l", "cat b.txt | wc -l"]
-
 pub fn install(file: Str, host: Str) -> Text {
   "scp {file} {host}:/tmp/ && ssh {host} sudo install /tmp/{file} /opt/app/"
 }

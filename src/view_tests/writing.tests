@@ -1,9 +1,9 @@
 // Writing a value in the line, and having it refused.
 import ../keys { backspace, down, escape, left, page_down, page_up, rewrite, up }
-import ./histories { cats }
 import ./player { Player }
 
 const pings: List<Text> = ["ping -c 3 web01", "ping -c 3 web02"]
+const cats: List<Text> = ["cat a.txt | wc -l", "cat b.txt | wc -l"]
 
 test "Tab opens a line with the selected value, which is still open after going back" {
   var player = Player.new(pings)
