@@ -9,17 +9,17 @@ test "a row that fits is whole, and one that's like no other keeps its start" {
   expect cut(letters, [0], 20) == "abcdefghijklmnopqrs…" and cut(letters, [], 5) == "abcd…"
 }
 
-test "a place has five characters on either side, and the end has the five before it" {
+test "a cut row keeps five characters around each place where it differs, and five before its end" {
   expect cut(letters, [26], 23) == "abcdefghij…vwxyzABCDEF…"
   expect cut(letters, [52], 16) == "abcdefghij…VWXYZ"
   expect cut(letters, [52, 26], 28) == "abcdefghij…vwxyzABCDEF…VWXYZ"
 }
 
-test "the later places win" {
+test "a cut row keeps the later places where it differs, if they don't all fit" {
   expect cut(letters, [40, 20], 23) == "abcdefghij…JKLMNOPQRST…"
 }
 
-test "spare room shows a part whole if it can, or else more of the start" {
+test "a cut row's spare room shows a part whole if it can, or else more of the start" {
   expect cut(letters, [40], 27) == "abcdefghijklmn…JKLMNOPQRST…"
   expect cut(letters, [40], 30) == "abcdefghijkl…JKLMNOPQRSTUVWXYZ"
 }

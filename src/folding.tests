@@ -45,7 +45,7 @@ test "the program after an array's element or an old arithmetic value keeps comm
 }
 
 // README.md gives these limits, so change it too if a case here changes.
-test "the rule stops there, so other words that say what's done can be gaps" {
+test "a word that says what's done can be a gap, unless it counts as a program or a subcommand" {
   (first, second, outline) = each(
     ("git -C a push", "git -C a pull", "git -C a _"),
     ("git --no-pager log", "git --no-pager diff", "git --no-pager _"),

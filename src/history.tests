@@ -51,7 +51,7 @@ test "a command that's never closed, or only on its last line, runs up to the ne
 }
 
 // README.md gives these limits, so change it too if a case here changes.
-test "some rare forms are still joined to the untimed commands after them" {
+test "some rare forms are joined to the untimed commands after them" {
   command = each(
     "ls !(a|#b)",
     "[[ a =~ (a|b)# ]]",
@@ -66,12 +66,12 @@ test "some rare forms are still joined to the untimed commands after them" {
   expect parsed("#1\n{command}\nid\n") == ["{command}\nid"]
 }
 
-test "and some are still cut up" {
+test "some rare forms of several lines are cut up, though they follow a timestamp" {
   command = each("((case a in a) :;; b)\nls;; esac) )", "cat <\\\n<A\nb\nA", "coproc a[1\n2]=3 ls")
   expect parsed("#1\n{command}\n").size > 1
 }
 
-// README.md gives this limit too.
+// README.md gives the limit on `time --`.
 test "a block of several lines is found after time -p, but is cut up after time --" {
   expect parsed("#1\ntime -p if ls\nthen id\nfi\nuptime\n")
     == ["time -p if ls\nthen id\nfi", "uptime"]

@@ -36,7 +36,7 @@ test "a new combination is labeled outside the screen too, but not in the output
   expect Log.lines == ["histpick: NEW: you have never used this combination"]
 }
 
-test "with no FILE it reads HISTFILE, or else the login shell's usual file" {
+test "with no FILE the program reads HISTFILE, or else the login shell's usual file" {
   (variable, value, expected) = each(
     ("HISTFILE", "/logs/mine", "named\n"),
     ("SHELL", "/bin/zsh", "zsh\n"),
@@ -51,12 +51,12 @@ test "with no FILE it reads HISTFILE, or else the login shell's usual file" {
   expect pick("", ["\r\r"]) == 0 and printed() == expected
 }
 
-test "it says so if it can't tell where the history is" {
+test "a missing HOME is reported if nothing else says where the history is" {
   Env.arguments = []
   expect pick("ls\n", []) == 2 and Log.lines.any(line => line.contains("HOME"))
 }
 
-test "--shell overrules the guess" {
+test "--shell overrules the guess at which shell wrote the history" {
   Env.arguments = ["--shell", "zsh", "history"]
   expect pick("echo 'a\\\nb'\n", ["\r\r"]) == 0 and printed() == "echo 'a\nb'\n"
 }
@@ -77,7 +77,7 @@ test "a history in a zsh folder is zsh's, wherever its path comes from" {
   expect pick("", ["\r\r"]) == 0 and printed() == "scp Größe.txt web:\n" and Log.lines.is_empty()
 }
 
-test "it isn't if --shell or its name says bash, or if the folder is further up" {
+test "a history under a zsh folder is bash's if --shell or its name says so, or it's further down" {
   (options, path) =
     each(("--shell bash", "zsh/history"), ("", "zsh/bash_history"), ("", "zsh/old/history"))
   Fs.files[path] = zsh_line()
@@ -103,17 +103,17 @@ test "the terminal is put back after SIGTERM" {
   expect Terminal.mode is :normal and Signals.exit_signal == :term and printed().is_empty()
 }
 
-test "it says so if there's no terminal" {
+test "having no terminal is reported" {
   Terminal.attached = false
   expect pick("ls\n", []) == 2 and Log.lines == [redirected_input]
 }
 
-test "it says so if the terminal can't be used" {
+test "a terminal that can't be used is reported" {
   Terminal.set_input_mode.answer_next(:failed(:denied))
   expect pick("ls\n", []) == 2 and Log.lines.any(line => line.contains("can't use the terminal"))
 }
 
-test "it says where keys and the history come from if its input is a pipe, even with no history" {
+test "piped input is refused, with where keys and the history come from, even with no history" {
   Terminal.has_piped_input = true
   Env.arguments = [each("history", "missing")]
   expect pick("ls\n", ["\r\r"]) == 2 and Stdout.out.is_empty()
@@ -132,12 +132,12 @@ test "Ctrl-C on the review prints nothing, and nor does Esc all the way back" {
   expect pick("ls\n", keys) == code and printed().is_empty()
 }
 
-test "it says so if the history is missing" {
+test "a missing history is reported" {
   run_as_written()
   expect main() == 2 and Log.lines.any(line => line.contains("can't read the history"))
 }
 
-test "it says so if the history is empty" {
+test "an empty history is reported" {
   expect pick("\n", []) == 2 and Log.lines.any(line => line.contains("has no commands"))
 }
 
@@ -191,7 +191,7 @@ test "--last takes any number that's more than the history has" {
   expect pick(timed_history, ["up\r\r"]) == 0 and printed() == "uptime\n"
 }
 
-test "any other --last is refused by name" {
+test "--last is refused by name unless it has a whole number from 1 up" {
   Env.arguments = ["history", "--last"]
   value: Str? = each("0", "00", "-1", "2.5", "week", "", "+5", "1,000", "1e3", "--shell", none)
   if value is some(text) { Env.arguments.push(text) }

@@ -17,7 +17,7 @@ test "a filter ignores case" {
   expect found("dB") == [(0, 1), (1, 0)] and found("éTÉ") == [(2, 0)]
 }
 
-test "its words can come in any order, but have to be in one text" {
+test "a filter's words can come in any order, but have to be in one text" {
   expect found("db ss") == [(0, 1)] and found("db web").is_empty()
 }
 

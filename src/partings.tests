@@ -14,7 +14,9 @@ test places {
 // With only three letters, drawn rows often share a start.
 type Letter = a | b | c
 
-test "the places are those that comparing every two rows finds" (rows: List<List<Letter>>) {
+test "the places where rows part are those that comparing every two rows finds" (
+  rows: List<List<Letter>>,
+) {
   texts = rows.map(letters => letters.map(letter => letter.name).join(""))
   for row, found in places(texts) {
     others = texts.filter(other => other != texts[row])

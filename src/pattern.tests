@@ -22,7 +22,7 @@ test "only a few words may differ, and a few more in a long command" {
   expect cost("x a b c d e f g h i j k l m", "x 1 2 3 4 5 6 g h i j k l m") is none
 }
 
-test "a command with another program or another length doesn't belong" {
+test "a command with another program or another length can't join a pattern" {
   (first, other) = each(
     ("ls a", "rm a"),
     ("ls", "pwd"),

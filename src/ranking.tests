@@ -57,7 +57,8 @@ const named_values: List<Text> = [
   "web1", "web10", "WEB1", "db", "db/app", "app.tgz", "web1:/app.tgz", "web1-db/web1", "tgz@web10",
 ]
 
-// The ticket's rule, for ASCII. A pick that its gap has never had gives no names.
+// A slow model of a gap's order as README.md gives it, for ASCII. A pick that its gap has never had
+// gives no names.
 fn slowly_ranked(history: [List<Text>], picks: [Text]) -> List<Text> {
   var names = Set<Text>()
   for gap, pick in picks {

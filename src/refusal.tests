@@ -102,7 +102,7 @@ test "a short value is refused just if the whole command would no longer fit" {
   }
 }
 
-test "so is a drawn value in a drawn pattern, and a past value never is" (
+test "a drawn value is refused just if its drawn pattern would no longer fit, and a past one never is" (
   lines: List<Sample>,
   picks: List<u8>,
 ) {

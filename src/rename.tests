@@ -9,7 +9,7 @@ test "changing one name into another is a rename" {
     == rename("web01", "web13")
 }
 
-test "any other change isn't" {
+test "a change is no rename unless it turns just one long name into another" {
   (before, after) = each(
     ("web01", "web01"),
     ("src/one.txt", "lib/six.txt"),
@@ -37,7 +37,7 @@ test "a name can be in any script, and is measured in characters" {
 
 fn applied(renames: [Rename], value: Str) -> Text? { apply(renames, value)?.utf8_lossy() }
 
-test "the old name is replaced wherever no letter or digit is beside it" {
+test "a rename replaces its old name wherever no letter or digit is beside it" {
   renames = [rename("web1", "db3")]
   expect applied(renames, "web1/web1.log") == "db3/db3.log"
   expect applied(renames, "web10-web1_x→web1") == "web10-db3_x→db3"
@@ -49,14 +49,14 @@ test "several renames apply together, and what's put in isn't renamed again" {
   expect applied([rename("one", "one.one")], "one") == "one.one"
 }
 
-test "where two overlap the earlier wins, wherever it starts" {
+test "where two renames overlap the earlier wins, wherever it starts" {
   (late, early) = (rename("b.c", "X"), rename("a.b", "Y"))
   expect applied([late, early], "a.b.c/a.b") == "a.X/Y"
   expect applied([early, late], "a.b.c/b.c") == "Y.c/X"
   expect applied([rename("a.a", "X")], "a.a.a") == "X.a"
 }
 
-// The rule as the ticket words it, for ASCII. Each place is claimed first, and then all are
+// A slow model of how renames apply, for ASCII. Each place is claimed first, and then all are
 // replaced.
 fn slowly_applied(renames: [Rename], value: [u8]) -> List<u8> {
   var cells = value.map(byte => concat([[byte]])), is_claimed = List.filled(value.size, false)

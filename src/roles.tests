@@ -31,7 +31,7 @@ test "a redirection's file isn't taken for the program" {
   expect outline("cat <<END <<<text") == "cat << END <<< [operand]"
 }
 
-test "the program that a wrapper runs is fixed too" {
+test "the program that a wrapper runs is fixed" {
   expect outline("sudo rm a") == "sudo rm [operand]"
   expect outline("/usr/bin/sudo -E ssh a") == "/usr/bin/sudo -E ssh [operand]"
   expect outline("sudo -u bob --group=x rm a") == "sudo -u bob --group=x rm [operand]"

@@ -10,11 +10,11 @@ fn after(value: [u8], events: [tui.Event]) -> Field {
 
 fn keys(text: Str) -> List<tui.Event> { text.chars.map(char => :key(:char(char), :plain)) }
 
-test "a value keeps its bytes" (value: List<u8>, text: Text) {
+test "a value keeps its bytes in the line" (value: List<u8>, text: Text) {
   expect Field.new(value).value() == value and Field.new(text).value() == text
 }
 
-test "so does each character, whether it was there or is typed" {
+test "each character keeps its bytes in the line, whether it was there or is typed" {
   set_time_limit(120s)
   codes = List.filled_by(0x3100, at => at) + List.filled_by(0x11000, at => 0xe0000 + at - 0x100)
   for char in codes.filter_map(code => Char.of(u32(code))) {
@@ -22,7 +22,7 @@ test "so does each character, whether it was there or is typed" {
   }
 }
 
-test "what's spelled out is one character" {
+test "what's spelled out is one character in the line" {
   hidden: List<u8> = if each(true, false) {
     [each(u8(0xe9), 0x80)]
   } else {
@@ -36,7 +36,7 @@ test "what's spelled out is one character" {
     == concat(["a", hidden, "b"])
 }
 
-test "what's typed is taken literally" {
+test "what's typed in the line is taken literally" {
   var field = after("", keys(`\xe9↵`))
   expect field.value() == `\xe9↵`
   _ = field.handle(backspace)
@@ -48,7 +48,7 @@ test "a paste loses only the line breaks at its end" {
   expect after("", [:paste("'a\tb\rc\r\nd'\r\n\r")]).value() == "'a\tb\nc\nd'"
 }
 
-test "the keys do what they do in the filter" (choices: List<u8>) {
+test "keys do in the line what they do in the filter" (choices: List<u8>) {
   var events = keys("a é/日") + [:paste("b c\n")]
   for key in [tui.Key.left, :right, :up, :down, :home, :end, :backspace, :delete, :enter] {
     for mods in [tui.Mods.plain, :ctrl, :alt] { events.push(:key(key, mods)) }
@@ -77,7 +77,7 @@ test "a key that does nothing doesn't change what's undone" {
   expect after("x", events).value() == "x"
 }
 
-test "Esc, Tab, Ctrl-C, Ctrl-L and Ctrl-Z are left for others" {
+test "the line doesn't handle Esc, Tab, Ctrl-C, Ctrl-L or Ctrl-Z" {
   var field = after("a", keys("b"))
   event: tui.Event = if each(true, false) {
     :key(:char(each('c', 'l', 'z')), :ctrl)
@@ -96,7 +96,7 @@ test "a long line shows what's around the cursor" {
   expect after(value, List.filled(14, left)).window(12) == ("…hijklmnopq…", 8)
 }
 
-test "the cursor is always in sight" (value: List<u8>, lefts: u8, spare: u8) {
+test "the line's cursor is always in sight" (value: List<u8>, lefts: u8, spare: u8) {
   columns = Int(spare) + 2
   (text, cursor) = after(value, List.filled(lefts, left)).window(columns)
   expect cursor < columns and tui.display_width(text) <= columns

@@ -3,7 +3,7 @@ import ./keys { down }
 import ./view_tests/histories { history }
 import ./view_tests/player { Columns, Player, Rows }
 
-test "a long command doesn't hide the label, even on a small screen" {
+test "a long command doesn't hide the NEW label, even on a small screen" {
   long = "z".repeat(2000)
   var player = Player.new(["cp {long} a 1", "cp {long} b 2"], size: (20, 5))
   expect player.press("\r\r{down}\r").contains("NEW")

@@ -58,7 +58,7 @@ test "only one name of three characters or more is carried" {
   }
 }
 
-test "a value is listed once, at its highest place" {
+test "a value that's both carried and past is listed once, at its highest place" {
   var player = Player.new(["scp f web01:/tmp/ && ssh web01 ls", "scp f db02:/tmp/ && ssh web13 ls"])
   player.open_only_pattern()
   expect player.press("{down}{rewrite("web13:/tmp/")}\r").rows() == ["carried web13", "1 all web01"]
@@ -89,7 +89,7 @@ test "a carried row can be filtered and picked, and counts as the row that it wa
   expect player.prints("\r\r", "x new: new new.log", is_new: true)
 }
 
-test "one that the gap has had before counts as itself, even if it's then edited" {
+test "a carried value that the gap has had before counts as itself, even if it's then edited" {
   var player = Player.new(hosts)
   player.open_only_pattern()
   expect player.press("{rewrite("web13:")}\r{each("", "\tx")}\r").rows()

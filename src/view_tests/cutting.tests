@@ -161,7 +161,7 @@ test "a row shows its start and the places where it differs, as many of the late
   check_cuts(variants, listing, each(columns, 80))
 }
 
-test "so does a row with seven such places, however far apart they are" {
+test "a row that differs in seven places shows the later ones, however far apart they are" {
   (listing, columns) = (each(Listing.all), each(40, 60, 80))
   for distance in 1..=20 {
     variants = List.filled_by(8, at => Variant {

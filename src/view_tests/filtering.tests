@@ -27,7 +27,7 @@ test "Enter does nothing while nothing matches" {
   expect player.app.steps.size == 1
 }
 
-test "the values that she finds by name are the ones in the command" {
+test "the values that are found by a filter are the ones in the command" {
   (file, file_filter) = each(("app.tgz", "app"), ("'My Notes.txt'", "notes"))
   target = each("web1:/srv", "web2:/srv", "backup:/home")
   text = "scp {file} {target}"

@@ -11,12 +11,12 @@ test "an invisible character is shown by its bytes, and printed as it is" {
   expect player.prints("\r", "ping web1\u{200b}", is_new: false)
 }
 
-test "other scripts are shown as they are" {
+test "the letters of any script are shown as they are" {
   var player = Player.new(["cat Größe", "cat 日本"])
   expect player.press("\r").labels() == ["日本", "Größe"]
 }
 
-test "every screen spells such a character, and the filter finds it as it's typed or as it's shown" {
+test "every screen spells a hidden character, and the filter finds it as it's typed or shown" {
   (hidden, spelled) = each(
     ("\u{a0}", `\xc2\xa0`),
     ("\u{ad}", `\xc2\xad`),

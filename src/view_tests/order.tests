@@ -3,7 +3,7 @@ import ../keys { backspace, down, escape, rewrite }
 import ./histories { history, install }
 import ./player { Player }
 
-test "the command is shown as it's put together, and its companions come first" {
+test "the command is shown as it's put together, and the values that went with a pick come first" {
   var player = Player.new(history)
   expect player.press("\r").contains("scp app.tgz ‹2›")
   expect player.press(down).contains("scp 'My Notes.txt' ‹2›")
@@ -49,7 +49,7 @@ test "a new value counts as the row that it began from, and a past one as its ow
   expect player.press("{rewrite(" a ")}\r").rows() == ["1 all x", "1 none z", "1 none y"]
 }
 
-test "one that began from the filter went with nothing, unless it became a past one" {
+test "a value that began from the filter went with nothing, unless it became a past one" {
   var player = Player.new(copies)
   player.open_only_pattern()
   expect player.press("an\t\r").rows() == ["1 none z", "1 none y", "1 none x"]
@@ -70,7 +70,7 @@ test "a past file that's sent to another past host is the one that's installed, 
   expect player.prints("\r\r", install("app-1.1.tar.gz", "web02"), is_new: true)
 }
 
-test "so is a new file that began from that one" {
+test "a new file that began from a past one is the one that's installed, on the host that was picked" {
   var player = Player.new(releases, size: (100, 24))
   expect player.press("\rapp-1.1{rewrite("app-1.2.tar.gz")}\rweb02\r").rows()[0] == "1 1 of 2 web02"
   expect player.press("\r").rows() == [
@@ -86,7 +86,7 @@ test "a name doesn't lift a value above one that went with all the picks" {
   expect player.press("\r\r").rows() == ["1 all /etc/main", "1 none /etc/app.conf"]
 }
 
-test "a value that began from the filter gives no names" {
+test "a value that began from the filter gives no names to order a later gap by" {
   var player = Player.new(["cp a x new.log", "cp b x old.log", "cp b y old.log"])
   player.open_only_pattern()
   expect player.press("new\t\rx\r").rows() == ["1 1 of 2 old.log", "1 1 of 2 new.log"]

@@ -17,7 +17,7 @@ test "only the patterns of the recent commands are listed, and the title says so
   expect plain.screen().title() == "Patterns"
 }
 
-test "the title has the number that was asked for" {
+test "the title has the number that --last was given" {
   (last, title) = each((1, "1 command"), (1000, "1,000 commands"))
   var player = Player.new(history, last: last)
   expect player.screen().title() == "Patterns in the last {title}"
@@ -60,7 +60,7 @@ test "an old command isn't found by the filter, but its values are offered and i
   expect player.prints("\r", "cp old x", is_new: false)
 }
 
-test "a combination from a pattern that isn't listed isn't new either" {
+test "a combination from a pattern that isn't listed isn't new" {
   var player = Player.new(["cp a y | wc", "cp a x|wc", "cp b y|wc"], last: 2)
   expect player.screen().rows() == ["2 cp ‹1› ‹2›|wc"]
   expect player.prints("\ra\ry\r\r", "cp a y | wc", is_new: false)
@@ -78,7 +78,7 @@ test "a row isn't cut to tell it from a pattern that isn't listed" {
   expect player.screen().labels() == alone.screen().labels()
 }
 
-test "if all the commands are recent, only the title is different" (
+test "a --last that covers all the commands only changes the title" (
   lines: List<Sample>,
   extra: u8,
 ) {

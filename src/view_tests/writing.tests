@@ -64,7 +64,7 @@ test "each gap keeps its own line, and the cursor comes back at its end" {
   expect player.press(rewrite("")).preview() == ["cp ‹1› ‹2›"]
 }
 
-test "Tab opens nothing on the other screens" {
+test "Tab opens nothing on the list of patterns or on the review" {
   var player = Player.new(pings)
   for keys in ["", "\r\r"] { expect player.press(keys) == player.press("\t") }
 }
