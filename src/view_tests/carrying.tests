@@ -102,3 +102,22 @@ test "editing a carried row renames the name that it showed" {
   expect player.press("{rewrite("new")}\r\ter\r").rows()
     == ["carried new.log", "1 all web01.log", "carried newer.log"]
 }
+
+// README.md gives the limits in these two tests.
+test "a version can be carried into an address" {
+  var player = Player.new(["deploy 1.0 192.168.1.7", "deploy 1.1 192.168.1.1"], size: (100, 24))
+  player.open_only_pattern()
+  expect player.press(rewrite("1.2\r")).rows()
+    == ["carried 192.168.1.2", "1 all 192.168.1.1", "1 none 192.168.1.7"]
+}
+
+test "a name isn't carried to a word that isn't a gap" {
+  lines = ["/tmp/", "/opt/"].map(folder => "scp a.tgz web01:{folder} && ssh web01 sudo reboot")
+  var player = Player.new(lines, size: (100, 24))
+  player.open_only_pattern()
+  expect player.prints(
+    rewrite("web13:/opt/\r\r"),
+    "scp a.tgz web13:/opt/ && ssh web01 sudo reboot",
+    is_new: true,
+  )
+}

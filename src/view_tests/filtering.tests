@@ -41,3 +41,11 @@ test "a tab that's pasted into the filter separates its words" {
   var player = Player.new(history)
   expect player.press("\x1b[200~notes\tscp\x1b[201~").contains("1 of 3")
 }
+
+// README.md gives this limit.
+test "opening a pattern forgets its filter, so Enter may not give the example that it found" {
+  var player = Player.new(["ssh web1 uptime", "ssh db2 uptime", "ssh db2 uptime"], size: (100, 24))
+  expect player.press("web1").contains("ssh web1 uptime")
+  expect player.press("\r").labels() == ["db2", "web1"]
+  expect player.prints("\r\r", "ssh db2 uptime", is_new: false)
+}

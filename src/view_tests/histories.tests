@@ -13,3 +13,8 @@ pub const history: List<Text> = [
 pub fn install(file: Str, host: Str) -> Text {
   "scp {file} {host}:/tmp/ && ssh {host} sudo install /tmp/{file} /opt/app/"
 }
+
+pub const releases: List<Text> = [
+  install("app-1.0.tar.gz", "web02"),
+  install("app-1.1.tar.gz", "web01"),
+]

@@ -1,6 +1,6 @@
 // The order of a gap's values, after the earlier picks.
 import ../keys { backspace, down, escape, rewrite }
-import ./histories { history, install }
+import ./histories { history, install, releases }
 import ./player { Player }
 
 test "the command is shown as it's put together, and the values that went with a pick come first" {
@@ -56,11 +56,6 @@ test "a value that began from the filter went with nothing, unless it became a p
   _ = player.press(escape)
   expect player.press("{backspace}\r").rows() == ["1 all x", "1 none z", "1 none y"]
 }
-
-const releases: List<Text> = [
-  install("app-1.0.tar.gz", "web02"),
-  install("app-1.1.tar.gz", "web01"),
-]
 
 test "a past file that's sent to another past host is the one that's installed, on that host" {
   var player = Player.new(releases, size: (100, 24))

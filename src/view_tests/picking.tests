@@ -1,5 +1,5 @@
 // Going from the list of patterns to the review, and back.
-import ../keys { backspace, down, escape, right, up }
+import ../keys { backspace, down, escape, page_down, page_up, right, up }
 import ./histories { history }
 import ./player { Player }
 
@@ -69,4 +69,27 @@ test "whatever keys are pressed, what's accepted was shown, with the right label
     expect screen.contains(text.trim()) and answer.is_new == screen.contains("NEW")
     expect answer.is_new == not history.has(text)
   }
+}
+
+test "Page Down and Page Up move the selection by a page" {
+  var player = Player.new(List.filled_by(60, at => "ping web{at}"), size: (100, 24))
+  expect player.press("\r").preview() == ["ping web59"]
+  expect player.press(page_down).preview() == ["ping web44"]
+  expect player.press(page_up).preview() == ["ping web59"]
+}
+
+const example_history: [u8] = embed "../../example_history"
+
+test "README.md's first example runs as it's shown" {
+  var player =
+    Player.new(example_history.utf8_lossy().lines().map(line => copy line), size: (100, 24))
+  expect player.press("rsync").rows() == ["4 rsync -avz -e 'ssh -p 2222' ‹1› ‹2›"]
+  expect player.press("\r").rows() == ["3 app.tar.gz", "1 dump.sql"]
+  expect player.press("dump\r").rows()[0] == "1 all admin@db1:/srv/incoming/"
+  expect player.press("web1\r").contains("NEW")
+  expect player.prints(
+    "\r",
+    "rsync -avz -e 'ssh -p 2222' dump.sql admin@web1:/srv/incoming/",
+    is_new: true,
+  )
 }

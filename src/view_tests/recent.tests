@@ -1,7 +1,7 @@
 // What --last changes on the screen.
 import ../keys { backspace, down, rewrite }
 import ../samples { Sample }
-import ./histories { history }
+import ./histories { history, install, releases }
 import ./player { Player }
 
 test "only the patterns of the recent commands are listed, and the title says so" {
@@ -88,4 +88,18 @@ test "a --last that covers all the commands only changes the title" (
   for keys in ["", down, "a", "\r", down, "\r"] {
     expect player.press(keys).lines[1..] == plain.press(keys).lines[1..]
   }
+}
+
+test "a name lifts a value that has no recent use above one that has" {
+  var player = Player.new(releases, last: 1, size: (100, 24))
+  expect player.press("\rapp-1.1\rweb02\r").rows() == ["0 1 of 2 web02", "1 1 of 2 web01"]
+  expect player.press("\r\r").contains("NEW")
+  expect player.prints("\r", install("app-1.1.tar.gz", "web02"), is_new: true)
+}
+
+// README.md gives this limit.
+test "a later gap's uses are only those of the commands that share the most picks" {
+  var player =
+    Player.new(["scp a web1:", "scp a web2:", "scp b web2:", "scp b web2:", "scp b web2:"], last: 3)
+  expect player.press("\ra\r").rows() == ["0 all web2:", "0 all web1:"]
 }
