@@ -157,7 +157,7 @@ pub proof fn offers_what_was_used(
 }
 
 spec fn opened(catalog: Catalog, patterns: Menu) -> Pattern? {
-  catalog.patterns.get(try patterns.current()?.item)
+  catalog.listed().get(try patterns.current()?.item)
 }
 
 spec fn picks_of(steps: [Step]) -> [List<u8>] { steps.map(step => step.pick() else []) }
@@ -168,11 +168,10 @@ spec fn renames_of(steps: [Step]) -> [Rename] { steps.filter_map(step => step.re
 
 pub fn App.new(take catalog: Catalog) -> App {
   // A pattern is found by any of its recent commands, so the filter can name a value in a gap.
-  listed = catalog.patterns[..catalog.examples.size]
   patterns = Menu.new(
-    listed.map(holder => outline.of(holder).line.text),
-    List.filled_by(listed.size, at => {
-      catalog.examples[at].map(number => display.text(listed[at].commands[number].text))
+    catalog.listed().map(listed => outline.of(listed).line.text),
+    catalog.listed().map(listed => {
+      List.filled_by(listed.recent.size, at => display.text(listed.recent_command(at).text))
     }),
   )
   App { catalog, patterns }
@@ -191,7 +190,7 @@ pub fn Review.answer(self) -> Answer {
   }
 }
 
-pub fn App.pattern(self) -> read Pattern? { @catalog.patterns[try @patterns.current()?.item] }
+pub fn App.pattern(self) -> read Pattern? { @catalog.listed()[try @patterns.current()?.item] }
 
 // The value of each step. The last is left out if it has none.
 pub fn App.picks(self) -> List<List<u8>> {

@@ -150,7 +150,7 @@ test "a pattern is listed and found by its recent commands, and by no others" (
   last = 1 + drawn % (history.size + 3)
   recent = history.last_items(last)
   var app = App.new(Catalog.new(history, last))
-  listed = app.patterns.rows.map(row => app.catalog.patterns[row.item])
+  listed = app.patterns.rows.map(row => app.catalog.listed()[row.item])
   expect listed.sum(holder => holder.usage().recent) == recent.size
   expect listed.all(holder => holder.commands.any(member => recent.has(member.text)))
 
@@ -162,8 +162,7 @@ test "a pattern is listed and found by its recent commands, and by no others" (
     expect app.patterns.rows.size
       == listed.count(holder => holder.commands.any(member => matching.has(member.text)))
     for row in app.patterns.rows {
-      example = app.catalog.examples[row.item][row.matched_text]
-      expect matching.has(listed[row.item].commands[example].text)
+      expect matching.has(listed[row.item].recent_command(row.matched_text).text)
     }
   }
 }

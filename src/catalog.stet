@@ -7,12 +7,12 @@ import ./ranking { Choice }
 pub type Catalog {
   // Those that have the most recent uses come first.
   pub readonly patterns: List<Pattern>,
-  // The numbers of each pattern's recent commands, with the most typical first. It ends before the
-  // patterns that have none, which aren't listed.
-  pub readonly examples: List<List<Size>>,
+  // How many of them have a recent use.
+  listed_count: Size,
   // How many of the latest commands are recent, if she has said.
   pub readonly last: Size?,
 }
+  claim @listed_count <= @patterns.size
 
 // One way in which a combination has been typed. Two of them differ only in their spacing.
 pub data Spelling { text: List<u8>, usage: Usage }
@@ -38,8 +38,7 @@ pub fn Catalog.new(entries: [List<u8>], last: Size? = none) -> Catalog {
 
   // The uses of the listed patterns add up to the number of recent commands, and the most come
   // first.
-  claim result.examples.size <= result.patterns.size
-    and folding.recent_uses(result.patterns[..result.examples.size]) == recent_count
+  claim folding.recent_uses(result.listed()) == recent_count
 
   claim every later in 0..result.patterns.size {
     every earlier in 0..later {
@@ -55,39 +54,36 @@ pub fn Catalog.new(entries: [List<u8>], last: Size? = none) -> Catalog {
     }
   }
 
-  // A pattern is listed exactly when it holds a recent command, and those are its examples.
+  // A pattern is listed exactly when it holds a recent command, and it knows which those are.
   claim every at, holder in result.patterns {
-    (at < result.examples.size) == any member in holder.commands { latest.has(member.text) }
+    (at < result.listed().size) == any member in holder.commands { latest.has(member.text) }
   }
 
-  claim every at, numbers in result.examples {
-    (every number in numbers { number < result.patterns[at].commands.size })
-      and every number, member in result.patterns[at].commands {
-        numbers.has(number) == latest.has(member.text)
-      }
+  claim every holder in result.patterns {
+    every number, member in holder.commands { holder.recent.has(number) == latest.has(member.text) }
   }
 
   recent = entries.last_items(last else entries.size)
-  patterns = folding.fold(command.all_distinct(entries, entries.size - recent.size))
+  var patterns = folding.fold(command.all_distinct(entries, entries.size - recent.size))
+
+  // Folding's order goes by the whole history, so it only serves if all of that is recent.
+  if recent.size < entries.size {
+    places = folding.typical_places(command.all_distinct(recent))
+    for edit holder in patterns { holder.sort_recent(places) }
+  }
+
   prove every holder in patterns {
     every member in holder.commands { (member.usage.recent > 0) == latest.has(member.text) }
   }
 
-  // A pattern's own order goes by the whole history, so it only serves if all of that is recent.
-  places = if recent.size < entries.size {
-    some(folding.typical_places(command.all_distinct(recent)))
-  } else {
-    none
-  }
-
-  listed = patterns[..listed_count(patterns)]
-  var examples = List<List<Size>>()
-  for holder in listed { examples.push(examples_of(holder, places)) }
-  Catalog { patterns, examples, last }
+  Catalog { listed_count: count_listed(patterns), patterns, last }
 }
 
+// The patterns that are listed, which are those that hold a recent command.
+pub fn Catalog.listed(self) -> [Pattern] { @patterns[..@listed_count] }
+
 // Returns how many of the patterns have a recent use. Those are the first ones.
-fn listed_count(patterns: [Pattern]) -> Size {
+fn count_listed(patterns: [Pattern]) -> Size {
   proved require every later in 0..patterns.size {
     every earlier in 0..later {
       command.recent_uses(patterns[earlier].commands)
@@ -104,19 +100,6 @@ fn listed_count(patterns: [Pattern]) -> Size {
   var count = 0
   while count < patterns.size and patterns[count].usage().recent > 0 { count += 1 }
   count
-}
-
-// Returns the numbers of the pattern's recent commands, in the order of their places if it's given.
-fn examples_of(holder: Pattern, places: Map<List<u8>, Size>?) -> List<Size> {
-  claim every number in result { number < holder.commands.size }
-  claim every number, member in holder.commands { result.has(number) == (member.usage.recent > 0) }
-
-  var numbers = holder.recent_numbers()
-  if places is some(by_text) {
-    numbers.sort_by_int(number => by_text[holder.commands[number].text])
-  }
-
-  numbers
 }
 
 // Returns the choices for the next gap. They come from the whole history, since two patterns can

@@ -5,8 +5,14 @@ import ./roles
 // How many positions count as "a few".
 pub fn max_gaps(word_count: Size) -> Size { (word_count / 2).clamp(3, 5) }
 
-// `gaps` holds the positions of the words that vary, from left to right.
-pub type Pattern { pub readonly commands: List<Command>, pub readonly gaps: List<Size> }
+pub type Pattern {
+  pub readonly commands: List<Command>,
+  // The positions of the words that vary, from left to right.
+  pub readonly gaps: List<Size>,
+  // The numbers of the commands that have a recent use, with the most typical first. The filter
+  // searches those, and shows one as the example.
+  pub readonly recent: List<Size>,
+}
   claim @commands.size > 0
   claim every gap in @gaps { gap < @commands[0].words.size }
   claim every later in 0..@gaps.size {
@@ -20,6 +26,9 @@ pub type Pattern { pub readonly commands: List<Command>, pub readonly gaps: List
       @gaps.has(position) or word.text == @commands[0].words[position].text
     }
   }
+
+  claim every number in @recent { number < @commands.size }
+  claim every number, member in @commands { @recent.has(number) == (member.usage.recent > 0) }
 
 // Commands that start with different programs never share a pattern.
 pub proof fn has_one_program(pattern: Pattern, a: Command, b: Command, a_at: Size, b_at: Size) {
@@ -52,7 +61,7 @@ pub proof fn fits_only_in_gaps(pattern: Pattern, member: Command, other: Command
 pub fn Pattern.new(first: Command) -> Pattern {
   claim result.commands == [first]
 
-  Pattern { commands: [first], gaps: [] }
+  Pattern { commands: [first], gaps: [], recent: if first.usage.recent > 0 { [0] } else { [] } }
 }
 
 // The command that supplies the words outside the gaps, and the spacing of a new combination.
@@ -66,17 +75,11 @@ pub fn Pattern.usage(self) -> Usage {
   total
 }
 
-// Returns the numbers of the commands that have a recent use.
-pub fn Pattern.recent_numbers(self) -> List<Size> {
-  claim every number in result { number < @commands.size }
-  claim every number, member in @commands { result.has(number) == (member.usage.recent > 0) }
+pub fn Pattern.recent_command(self, at: Size) -> read Command { @commands[@recent[at]] }
 
-  var numbers = List<Size>()
-  for number, member in @commands {
-    if member.usage.recent > 0 { numbers.push(number) }
-  }
-
-  numbers
+// `places` has each recent command's place, by its text.
+pub fn Pattern.sort_recent(edit self, places: Map<List<u8>, Size>) {
+  @recent.sort_by_int(number => places[@commands[number].text])
 }
 
 // Whether `other` is this pattern with its gaps filled, wherever that command was folded.
@@ -117,6 +120,7 @@ pub fn Pattern.add(edit self, other: Command) {
   }
 
   @gaps = gaps
+  if other.usage.recent > 0 { @recent.push(@commands.size) }
   @commands.push(other)
 }
 

@@ -91,7 +91,7 @@ fn patterns_screen(app: App, preview: Room?, edit requests: List<Request>) {
   }
 
   menu_panel(title, app.patterns, none, pattern_columns, edit requests, (item, column) => {
-    listed = app.catalog.patterns[item]
+    listed = app.catalog.listed()[item]
     if column == 0 {
       return ui.label(listed.usage().recent.with_commas(), align: :right)
     }
@@ -101,8 +101,8 @@ fn patterns_screen(app: App, preview: Room?, edit requests: List<Request>) {
   })
 
   if preview is some(room) and app.patterns.current() is some(row) {
-    chosen = app.catalog.patterns[row.item]
-    example = chosen.commands[app.catalog.examples[row.item][row.matched_text]]
+    chosen = app.catalog.listed()[row.item]
+    example = chosen.recent_command(row.matched_text)
     shown = Outline.new(chosen, example, chosen.values_of(example))
     runs = tui.styled_runs(shown.line.text, gap_styles(shown, _ => open_gap))
     preview_panel("For example", room, runs)
