@@ -132,6 +132,7 @@ pub fn Catalog.choices(self, chosen: Pattern, picks: [List<u8>]) -> List<Choice>
   }
 
   claim ranking.is_in_order(result, picks.size)
+  claim every choice in result { ranking.has_its_company(choice, picks.size) }
 
   ranking.choices(@commands_fitting(chosen), chosen.gaps, picks)
 }

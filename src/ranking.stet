@@ -2,16 +2,27 @@
 import ./command { Command, Usage }
 import ./rename
 
-// `shared_picks` is the largest number of the earlier picks that one command had along with this
-// value, and `usage` covers the commands that had that many. `repeated_names` is how many
-// different names from the picks it has. That's only counted if it went with some but not all.
-pub data Choice { value: List<u8>, shared_picks: Size, usage: Usage, repeated_names: Size = 0 }
+// How many of the earlier picks a value went with. In the first gap, each value went with all.
+pub type Company =
+  | all_picks
+  // It has how many different names from the picks the value repeats, which orders these.
+  | some_picks(repeated_names: Size)
+  | no_picks
 
-// A sort key. The values that went with all the picks come first, then those that went with some,
-// and then the rest. Within a group it's by the names that they repeat, and then by those picks.
-fn Choice.rank(self, pick_count: Size) -> (Int, Int, Int) {
-  group = if @shared_picks >= pick_count { 0 } else if @shared_picks > 0 { 1 } else { 2 }
-  (group, -@repeated_names, -@shared_picks)
+// `shared_picks` is the largest number of the earlier picks that one command had along with this
+// value, and `usage` covers the commands that had that many.
+pub data Choice { value: List<u8>, shared_picks: Size, usage: Usage, company: Company }
+
+// What the commands so far say of one value.
+data Tally { shared_picks: Size, usage: Usage }
+
+// A sort key.
+fn Choice.rank(self) -> (Int, Int, Int) {
+  match @company {
+    :all_picks => (0, 0, 0)
+    :some_picks(repeated_names) => (1, -repeated_names, -@shared_picks)
+    :no_picks => (2, 0, 0)
+  }
 }
 
 // Whatever their names, a value that went with all the picks is above any that didn't, and one that
@@ -21,8 +32,16 @@ pub spec fn is_in_order(choices: [Choice], pick_count: Size) -> Bool {
     every higher in choices[..later] {
       (if lower.shared_picks >= pick_count { higher.shared_picks >= pick_count })
         and (if lower.shared_picks > 0 and pick_count > 0 { higher.shared_picks > 0 })
-        and higher.rank(pick_count) <= lower.rank(pick_count)
+        and higher.rank() <= lower.rank()
     }
+  }
+}
+
+pub spec fn has_its_company(choice: Choice, pick_count: Size) -> Bool {
+  match choice.company {
+    :all_picks => choice.shared_picks == pick_count
+    :some_picks(_) => 0 < choice.shared_picks < pick_count
+    :no_picks => choice.shared_picks == 0 and pick_count > 0
   }
 }
 
@@ -57,30 +76,45 @@ pub fn choices(commands: [read Command], gaps: [Size], picks: [List<u8>]) -> Lis
   }
 
   claim is_in_order(result, picks.size)
+  claim every choice in result { has_its_company(choice, picks.size) }
 
-  var best = Map<List<u8>, Choice>()
+  var tallies = Map<List<u8>, Tally>()
   for done, member in commands {
     invariant every seen in commands[..done] {
-      best.get(seen.words[position].text) is some(choice)
-        and choice.shared_picks >= picks_in(seen, gaps, picks)
+      tallies.get(seen.words[position].text) is some(tally)
+        and tally.shared_picks >= picks_in(seen, gaps, picks)
     }
 
-    invariant every value, choice in best {
-      choice.value == value and any seen in commands {
-        value == seen.words[position].text and choice.shared_picks == picks_in(seen, gaps, picks)
+    invariant every value, tally in tallies {
+      tally.shared_picks <= picks.size and any seen in commands {
+        value == seen.words[position].text and tally.shared_picks == picks_in(seen, gaps, picks)
       }
     }
 
     value = member.words[gaps[picks.size]].text
-    shared_picks = count_picks(member, gaps, picks)
-    found = Choice { value, shared_picks, usage: member.usage }
-    best[value] = if best.get(value) is some(earlier) { combine(earlier, found) } else { found }
+    found = Tally { shared_picks: count_picks(member, gaps, picks), usage: member.usage }
+    tallies[value] = if tallies.get(value) is some(earlier) {
+      combine(earlier, found)
+    } else {
+      found
+    }
   }
 
   names = picked_names(commands, gaps, picks)
-  best.values()
-    .map(choice => with_names_counted(choice, names, picks.size))
-    .sorted_by(choice => (choice.rank(picks.size), choice.usage.order()))
+  tallies
+    .map((value, tally) => Choice {
+      value,
+      shared_picks: tally.shared_picks,
+      usage: tally.usage,
+      company: company_of(value, tally.shared_picks, picks.size, names),
+    })
+    .sorted_by(choice => (choice.rank(), choice.usage.order()))
+}
+
+fn company_of(value: [u8], shared_picks: Size, pick_count: Size, names: [List<u8>]) -> Company {
+  if shared_picks == pick_count { return :all_picks }
+  if shared_picks == 0 { return :no_picks }
+  :some_picks(names.count(name => rename.has_name(value, name)))
 }
 
 // Returns the different names in the picks. One that its gap has never had gives none.
@@ -93,11 +127,6 @@ fn picked_names(commands: [read Command], gaps: [Size], picks: [List<u8>]) -> Li
   }
 
   names.keys()
-}
-
-fn with_names_counted(choice: Choice, names: [List<u8>], pick_count: Size) -> Choice {
-  if not (0 < choice.shared_picks < pick_count) { return choice }
-  Choice { ..choice, repeated_names: names.count(name => rename.has_name(choice.value, name)) }
 }
 
 fn count_picks(member: Command, gaps: [Size], picks: [List<u8>]) -> Size {
@@ -114,7 +143,7 @@ fn count_picks(member: Command, gaps: [Size], picks: [List<u8>]) -> Size {
 }
 
 // Combines two sightings of one value.
-fn combine(a: Choice, b: Choice) -> Choice {
-  if a.shared_picks == b.shared_picks { return Choice { ..a, usage: a.usage.plus(b.usage) } }
+fn combine(a: Tally, b: Tally) -> Tally {
+  if a.shared_picks == b.shared_picks { return Tally { ..a, usage: a.usage.plus(b.usage) } }
   if a.shared_picks > b.shared_picks { a } else { b }
 }

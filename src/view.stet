@@ -7,6 +7,7 @@ import ./excerpt { Room }
 import ./menu { Menu }
 import ./outline { Outline }
 import ./pattern { Pattern }
+import ./ranking { Choice }
 import ./step { Step }
 import ./value_input { Field }
 
@@ -143,12 +144,12 @@ fn gap_screen(
     offer = step.offers[item]
     choice = step.choices[offer.choice]
     is_carried = offer.carried is not none
-    style = if choice.shared_picks == earlier_picks { Style {} } else { muted }
+    style = if choice.company is :all_picks { Style {} } else { muted }
     match column {
       0 if is_carried => ui.label("")
       0 => ui.label(choice.usage.recent.with_commas(), style: style, align: :right)
       1 if is_carried => ui.label("carried", style: style)
-      1 if earlier_picks > 0 => ui.label(company(choice.shared_picks, earlier_picks), style: style)
+      1 if earlier_picks > 0 => ui.label(company_label(choice, earlier_picks), style: style)
       else => {
         line = Line.new(offer.value(step.choices))
         whole = StyledRange { start: 0, end: line.text.size, style }
@@ -167,14 +168,11 @@ fn gap_screen(
   }
 }
 
-// Says how many of the earlier picks a value has accompanied.
-fn company(shared_picks: Int, picks: Int) -> Text {
-  if shared_picks == picks {
-    "all"
-  } else if shared_picks == 0 {
-    "none"
-  } else {
-    "{shared_picks} of {picks}"
+fn company_label(choice: Choice, pick_count: Size) -> Text {
+  match choice.company {
+    :all_picks => "all"
+    :some_picks(_) => "{choice.shared_picks} of {pick_count}"
+    :no_picks => "none"
   }
 }
 
