@@ -39,8 +39,8 @@ pub type App {
     opened(@catalog, @patterns) is some(chosen)
       and gap < chosen.gaps.size
       and (every earlier in @steps[..gap] { earlier.pick() is not none })
-      and @catalog.choices(chosen, counted(@steps[..gap])) returns _
-      and step.choices == @catalog.choices(chosen, counted(@steps[..gap]))
+      and @catalog.choices(chosen, counted_as(@steps[..gap])) returns _
+      and step.choices == @catalog.choices(chosen, counted_as(@steps[..gap]))
       and offers.of(chosen, gap, step.choices, renames_of(@steps[..gap])) returns _
       and step.offers == offers.of(chosen, gap, step.choices, renames_of(@steps[..gap]))
   }
@@ -103,7 +103,7 @@ pub proof fn nothing_is_carried_unless_written(app: App, chosen: Pattern, gap: S
 
   spec step = app.steps[gap]
 
-  claim step.choices == app.catalog.choices(chosen, picks_of(app.steps[..gap]))
+  claim step.choices == app.catalog.choices(chosen, app.steps[..gap].map(earlier => earlier.pick()))
   claim step.offers.size == step.choices.size
     and every row, offer in step.offers { offer == Offer { choice: row } }
 
@@ -149,7 +149,7 @@ pub proof fn offers_what_was_used(
   claim any offer in step.offers { offer.value(step.choices) == values[gap] }
   claim any choice in step.choices {
     choice.value == values[gap]
-      and choice.shared_picks >= ranking.picks_in(typed, chosen.gaps, counted(app.steps[..gap]))
+      and choice.shared_picks >= ranking.picks_in(typed, chosen.gaps, counted_as(app.steps[..gap]))
   }
 
   prove chosen.fits(typed)
@@ -162,7 +162,7 @@ spec fn opened(catalog: Catalog, patterns: Menu) -> Pattern? {
 
 spec fn picks_of(steps: [Step]) -> [List<u8>] { steps.map(step => step.pick() else []) }
 
-spec fn counted(steps: [Step]) -> [List<u8>] { steps.map(step => step.counts_as() else []) }
+spec fn counted_as(steps: [Step]) -> [List<u8>?] { steps.map(step => step.counts_as()) }
 
 spec fn renames_of(steps: [Step]) -> [Rename] { steps.filter_map(step => step.rename()) }
 
@@ -277,9 +277,7 @@ pub fn App.accept(edit self) {
 
     @review = Review { finished: @catalog.finish(chosen, picks) }
   } else {
-    counted_picks = @steps.filter_map(step => step.counts_as())
-    prove counted_picks == counted(@steps)
-    choices = @catalog.choices(chosen, counted_picks)
+    choices = @catalog.choices(chosen, @steps.map(step => step.counts_as()))
     rows = offers.of(chosen, picks.size, choices, @steps.filter_map(step => step.rename()))
     @steps.push(Step.new(choices, rows))
   }

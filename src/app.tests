@@ -107,7 +107,8 @@ fn App.check_rows(self, chosen: Pattern, history: [List<u8>]) {
   expect Set.of(values).size == values.size and Set.of(values).has_all(past)
   for row, offer in step.offers { expect offer.carried is not none or past.has(values[row]) }
   if @steps[..gap].all(earlier => earlier.line is none) {
-    expect values == @catalog.choices(chosen, @picks()[..gap]).map(choice => choice.value)
+    picks = @steps[..gap].map(earlier => earlier.pick())
+    expect values == @catalog.choices(chosen, picks).map(choice => choice.value)
   }
 }
 

@@ -103,10 +103,10 @@ fn count_listed(patterns: [Pattern]) -> Size {
 }
 
 // Returns the choices for the next gap. They come from the whole history, since two patterns can
-// overlap, and a command is only folded into one.
-pub fn Catalog.choices(self, chosen: Pattern, picks: [List<u8>]) -> List<Choice> {
-  require picks.size < chosen.gaps.size
-  spec position = chosen.gaps[picks.size]
+// overlap, and a command is only folded into one. src/ranking.stet explains `counted_as`.
+pub fn Catalog.choices(self, chosen: Pattern, counted_as: [List<u8>?]) -> List<Choice> {
+  require counted_as.size < chosen.gaps.size
+  spec position = chosen.gaps[counted_as.size]
 
   // Every command that fits the pattern offers its value, with credit for the picks that it has.
   claim every holder in @patterns {
@@ -114,7 +114,7 @@ pub fn Catalog.choices(self, chosen: Pattern, picks: [List<u8>]) -> List<Choice>
       if chosen.fits(member) {
         any choice in result {
           choice.value == member.words[position].text
-            and choice.shared_picks >= ranking.picks_in(member, chosen.gaps, picks)
+            and choice.shared_picks >= ranking.picks_in(member, chosen.gaps, counted_as)
         }
       }
     }
@@ -126,15 +126,15 @@ pub fn Catalog.choices(self, chosen: Pattern, picks: [List<u8>]) -> List<Choice>
       any member in holder.commands {
         chosen.fits(member)
           and choice.value == member.words[position].text
-          and choice.shared_picks == ranking.picks_in(member, chosen.gaps, picks)
+          and choice.shared_picks == ranking.picks_in(member, chosen.gaps, counted_as)
       }
     }
   }
 
-  claim ranking.is_in_order(result, picks.size)
-  claim every choice in result { ranking.has_its_company(choice, picks.size) }
+  claim ranking.is_in_order(result, counted_as.size)
+  claim every choice in result { ranking.has_its_company(choice, counted_as.size) }
 
-  ranking.choices(@commands_fitting(chosen), chosen.gaps, picks)
+  ranking.choices(@commands_fitting(chosen), chosen.gaps, counted_as)
 }
 
 // They're borrowed, since copying them would be half the work of opening a large gap.

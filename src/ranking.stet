@@ -1,4 +1,7 @@
 // The values that can go in a gap, with those that accompanied the earlier picks first.
+//
+// A pick may be a value that its gap has never had, so this goes by `counted_as`. For each earlier
+// gap, that's the past value that its pick counts as, or none if the pick went with nothing.
 import ./command { Command, Usage }
 import ./rename
 
@@ -46,24 +49,24 @@ pub spec fn has_its_company(choice: Choice, pick_count: Size) -> Bool {
 }
 
 // How many of the picks the command has, each in its own gap.
-pub spec fn picks_in(member: Command, gaps: [Size], picks: [List<u8>]) -> Int {
-  range_list(0, picks.size).count(gap => member.words[gaps[gap]].text == picks[gap])
+pub spec fn picks_in(member: Command, gaps: [Size], counted_as: [List<u8>?]) -> Int {
+  range_list(0, counted_as.size).count(gap => member.words[gaps[gap]].text == counted_as[gap])
 }
 
-// Returns what the commands have in the gap that follows those that `picks` fill.
-pub fn choices(commands: [read Command], gaps: [Size], picks: [List<u8>]) -> List<Choice> {
-  require picks.size < gaps.size
+// Returns what the commands have in the gap that follows the picks.
+pub fn choices(commands: [read Command], gaps: [Size], counted_as: [List<u8>?]) -> List<Choice> {
+  require counted_as.size < gaps.size
   proved require every member in commands {
     every gap in gaps { gap < member.words.size }
   }
 
-  spec position = gaps[picks.size]
+  spec position = gaps[counted_as.size]
 
   // Every value that was used is offered, with credit for all the picks that it accompanied.
   claim every member in commands {
     any choice in result {
       choice.value == member.words[position].text
-        and choice.shared_picks >= picks_in(member, gaps, picks)
+        and choice.shared_picks >= picks_in(member, gaps, counted_as)
     }
   }
 
@@ -71,28 +74,29 @@ pub fn choices(commands: [read Command], gaps: [Size], picks: [List<u8>]) -> Lis
   claim every choice in result {
     any member in commands {
       choice.value == member.words[position].text
-        and choice.shared_picks == picks_in(member, gaps, picks)
+        and choice.shared_picks == picks_in(member, gaps, counted_as)
     }
   }
 
-  claim is_in_order(result, picks.size)
-  claim every choice in result { has_its_company(choice, picks.size) }
+  claim is_in_order(result, counted_as.size)
+  claim every choice in result { has_its_company(choice, counted_as.size) }
 
   var tallies = Map<List<u8>, Tally>()
   for done, member in commands {
     invariant every seen in commands[..done] {
       tallies.get(seen.words[position].text) is some(tally)
-        and tally.shared_picks >= picks_in(seen, gaps, picks)
+        and tally.shared_picks >= picks_in(seen, gaps, counted_as)
     }
 
     invariant every value, tally in tallies {
-      tally.shared_picks <= picks.size and any seen in commands {
-        value == seen.words[position].text and tally.shared_picks == picks_in(seen, gaps, picks)
+      tally.shared_picks <= counted_as.size and any seen in commands {
+        value == seen.words[position].text
+          and tally.shared_picks == picks_in(seen, gaps, counted_as)
       }
     }
 
-    value = member.words[gaps[picks.size]].text
-    found = Tally { shared_picks: count_picks(member, gaps, picks), usage: member.usage }
+    value = member.words[gaps[counted_as.size]].text
+    found = Tally { shared_picks: count_picks(member, gaps, counted_as), usage: member.usage }
     tallies[value] = if tallies.get(value) is some(earlier) {
       combine(earlier, found)
     } else {
@@ -100,13 +104,13 @@ pub fn choices(commands: [read Command], gaps: [Size], picks: [List<u8>]) -> Lis
     }
   }
 
-  names = picked_names(commands, gaps, picks)
+  names = different_names(counted_as)
   tallies
     .map((value, tally) => Choice {
       value,
       shared_picks: tally.shared_picks,
       usage: tally.usage,
-      company: company_of(value, tally.shared_picks, picks.size, names),
+      company: company_of(value, tally.shared_picks, counted_as.size, names),
     })
     .sorted_by(choice => (choice.rank(), choice.usage.order()))
 }
@@ -117,26 +121,23 @@ fn company_of(value: [u8], shared_picks: Size, pick_count: Size, names: [List<u8
   :some_picks(names.count(name => rename.has_name(value, name)))
 }
 
-// Returns the different names in the picks. One that its gap has never had gives none.
-fn picked_names(commands: [read Command], gaps: [Size], picks: [List<u8>]) -> List<List<u8>> {
+fn different_names(counted_as: [List<u8>?]) -> List<List<u8>> {
   var names = Set<List<u8>>()
-  for gap, pick in picks {
-    if commands.any(member => member.words[gaps[gap]].text == pick) {
-      names.extend(rename.names_in(pick))
-    }
+  for past in counted_as {
+    if past is some(value) { names.extend(rename.names_in(value)) }
   }
 
   names.keys()
 }
 
-fn count_picks(member: Command, gaps: [Size], picks: [List<u8>]) -> Size {
-  claim result == picks_in(member, gaps, picks)
+fn count_picks(member: Command, gaps: [Size], counted_as: [List<u8>?]) -> Size {
+  claim result == picks_in(member, gaps, counted_as)
 
   var count = 0
-  for gap, pick in picks {
-    invariant count == range_list(0, gap).count(at => member.words[gaps[at]].text == picks[at])
+  for gap, past in counted_as {
+    invariant count == range_list(0, gap).count(at => member.words[gaps[at]].text == counted_as[at])
 
-    if member.words[gaps[gap]].text == pick { count += 1 }
+    if member.words[gaps[gap]].text == past { count += 1 }
   }
 
   count

@@ -4,7 +4,7 @@ import ./samples { Sample }
 // Shows each choice with the picks that it shares, and its recent uses.
 fn ranked(history: [Str], picks: [Str], last: Size? = none) -> List<Text> {
   catalog = Catalog.new(samples.entries(history), last)
-  catalog.choices(catalog.patterns[0], samples.entries(picks))
+  catalog.choices(catalog.patterns[0], picks.map(pick => some(copy pick.bytes)))
     .map(choice => "{choice.value.utf8_lossy()} {choice.shared_picks} {choice.usage.recent}")
 }
 
@@ -43,7 +43,7 @@ test "no value is offered twice, and the top choices lead to a used command" (li
   for chosen in catalog.patterns {
     var picks = List<List<u8>>()
     while picks.size < chosen.gaps.size {
-      values = catalog.choices(chosen, picks).map(choice => choice.value)
+      values = catalog.choices(chosen, picks.map(pick => some(pick))).map(choice => choice.value)
       expect Set.of(values).size == values.size
       picks.push(values[0])
     }
@@ -101,7 +101,13 @@ test "a gap's values are in the order of a slow model, whatever was picked" (
   for member in commands { fitting.push(member) }
   for count in 0..=3 {
     picks = drawn_picks[..count].map(pick => named_values[pick % named_values.size])
-    offered = choices(fitting, [1, 2, 3, 4], picks.map(pick => copy pick.bytes))
+
+    // A pick that its gap has never had went with nothing.
+    counted_as = List.filled_by(count, gap => {
+      if history.any(line => line[gap] == picks[gap]) { some(copy picks[gap].bytes) } else { none }
+    })
+
+    offered = choices(fitting, [1, 2, 3, 4], counted_as)
     expect offered.map(choice => choice.value.utf8_lossy()) == slowly_ranked(history, picks)
   }
 }

@@ -35,16 +35,22 @@ pub fn Step.pick(self) -> List<u8>? {
   if value.is_empty() { none } else { copy value }
 }
 
-// Returns the value that the pick counts as in the order of later gaps. A new one goes by the row
-// that it began from. If there was none it counts as itself, which went with nothing.
+// Returns the past value that the pick counts as in the order of later gaps. A new one goes by the
+// row that it began from. If there was no row it went with nothing, and this returns none.
 pub fn Step.counts_as(self) -> List<u8>? {
-  claim (result is none) == (@pick() is none)
+  claim if result is some(value) {
+    any past in @choices { past.value == value }
+  }
+
+  claim (result is none)
+    == (@pick() is none
+      or (@menu.current() is none and every past in @choices { @pick() != past.value }))
   claim if any past in @choices { @pick() == past.value } { result == @pick() }
   claim if @line is none and every offer in @offers { offer.carried is none } { result == @pick() }
 
   value = try @pick()
   if @has_had(value) { return value }
-  offer = @offers[@menu.current()?.item else return value]
+  offer = @offers[try @menu.current()?.item]
   if offer.carried is some(carried) and @has_had(carried) {
     carried
   } else {
