@@ -8,6 +8,7 @@ import ./menu { Menu }
 import ./outline { Outline }
 import ./pattern { Pattern }
 import ./ranking { Choice }
+import ./refusal { Refusal }
 import ./step { Step }
 import ./value_input { Field }
 
@@ -26,11 +27,18 @@ const reserved_rows = 8
 // The rows, and the columns, that a panel's frame takes.
 const frame_size = 2
 
-const uses_column = ui.TableColumn { title: "Uses", width: :fixed(7), align: :right }
-const pattern_columns = [uses_column, ui.TableColumn { title: "Pattern" }]
+const uses_heading = ui.TableColumn { title: "Uses", width: :fixed(7), align: :right }
 
-const value_column = ui.TableColumn { title: "Value" }
-const company_column = ui.TableColumn { title: "With picks", width: :fixed(10) }
+table PatternColumn | heading: ui.TableColumn {
+  uses              | uses_heading
+  pattern           | ui.TableColumn { title: "Pattern" }
+}
+
+table ValueColumn | heading: ui.TableColumn {
+  uses            | uses_heading
+  with_picks      | ui.TableColumn { title: "With picks", width: :fixed(10) }
+  value           | ui.TableColumn { title: "Value" }
+}
 
 // What a key or a widget asks for. It's applied once the screen has been described.
 type Request = filter(Text) | select(Size) | open_line | write | accept | go_back | next_spelling
@@ -91,14 +99,9 @@ fn patterns_screen(app: App, preview: Room?, edit requests: List<Request>) {
     "Patterns"
   }
 
-  menu_panel(title, app.patterns, none, pattern_columns, edit requests, (item, column) => {
-    listed = app.catalog.listed()[item]
-    if column == 0 {
-      return ui.label(listed.usage().recent.with_commas(), align: :right)
-    }
-
-    shown = outline.of(listed)
-    item_label(shown.line, gap_styles(shown, _ => open_gap), app.patterns.partings.of(item))
+  headings = PatternColumn.all.map(column => column.heading)
+  menu_panel(title, app.patterns, none, headings, edit requests, (item, at) => {
+    pattern_cell(app, item, PatternColumn.all[at])
   })
 
   if preview is some(room) and app.patterns.current() is some(row) {
@@ -112,6 +115,17 @@ fn patterns_screen(app: App, preview: Room?, edit requests: List<Request>) {
   ui.label(" ↑↓ move   Enter open   Esc quit", style: muted)
 }
 
+fn pattern_cell(app: App, item: Size, column: PatternColumn) {
+  listed = app.catalog.listed()[item]
+  match column {
+    :uses => ui.label(listed.usage().recent.with_commas(), align: :right)
+    :pattern => {
+      shown = outline.of(listed)
+      item_label(shown.line, gap_styles(shown, _ => open_gap), app.patterns.partings.of(item))
+    }
+  }
+}
+
 fn gap_screen(
   app: App,
   chosen: Pattern,
@@ -120,51 +134,55 @@ fn gap_screen(
   field: Field,
   edit requests: List<Request>,
 ) {
-  picks = app.picks()
-  earlier_picks = app.steps.size - 1
-  if preview is some(room) {
-    shown = Outline.new(chosen, chosen.model(), picks)
-    styles = gap_styles(shown, gap => {
-      if gap >= picks.size { open_gap } else if gap == earlier_picks { current_gap } else { picked }
-    })
+  gap = app.steps.size - 1
+  if preview is some(room) { command_preview(chosen, app.picks(), gap, room) }
+  values_panel(chosen, gap, step, field, edit requests)
+  gap_help(step, app.refused, edit requests)
+}
 
-    runs = excerpt.around(shown.line, styles, shown.gaps[earlier_picks], room)
-    preview_panel("Command", room, runs)
-  }
-
-  title = "Values for gap {app.steps.size} of {chosen.gaps.size}"
-  columns: List<ui.TableColumn> = if earlier_picks == 0 {
-    [uses_column, value_column]
-  } else {
-    [uses_column, company_column, value_column]
-  }
-
-  open_field: read Field? = if step.line is none { none } else { field }
-  menu_panel(title, step.menu, open_field, columns, edit requests, (item, column) => {
-    offer = step.offers[item]
-    choice = step.choices[offer.choice]
-    is_carried = offer.carried is not none
-    style = if choice.company is :all_picks { Style {} } else { muted }
-    match column {
-      0 if is_carried => ui.label("")
-      0 => ui.label(choice.usage.recent.with_commas(), style: style, align: :right)
-      1 if is_carried => ui.label("carried", style: style)
-      1 if earlier_picks > 0 => ui.label(company_label(choice, earlier_picks), style: style)
-      else => {
-        line = Line.new(offer.value(step.choices))
-        whole = StyledRange { start: 0, end: line.text.size, style }
-        item_label(line, [whole], step.menu.partings.of(item))
-      }
-    }
+// Shows the command so far, around the gap that she's filling.
+fn command_preview(chosen: Pattern, picks: [List<u8>], current: Size, room: Room) {
+  shown = Outline.new(chosen, chosen.model(), picks)
+  styles = gap_styles(shown, gap => {
+    if gap >= picks.size { open_gap } else if gap == current { current_gap } else { picked }
   })
 
-  if app.refused is some(reason) {
-    ui.label(" {reason.message}", style: warning)
-  } else if step.line is not none {
-    ui.label(" Enter pick   Esc back to the list", style: muted)
-  } else {
-    ui.label(" ↑↓ move   Enter pick   Tab write   Esc back", style: muted)
-    if ui.is_pressed(:tab) { requests.push(:open_line) }
+  preview_panel("Command", room, excerpt.around(shown.line, styles, shown.gaps[current], room))
+}
+
+fn values_panel(
+  chosen: Pattern,
+  gap: Size,
+  step: Step,
+  field: Field,
+  edit requests: List<Request>,
+) {
+  title = "Values for gap {gap + 1} of {chosen.gaps.size}"
+
+  // The first gap has no earlier picks, and so no carried rows either.
+  columns = ValueColumn.all.filter(column => gap > 0 or column != :with_picks)
+  headings = columns.map(column => column.heading)
+  open_field: read Field? = if step.line is none { none } else { field }
+  menu_panel(title, step.menu, open_field, headings, edit requests, (item, at) => {
+    value_cell(step, item, columns[at], gap)
+  })
+}
+
+fn value_cell(step: Step, item: Size, column: ValueColumn, pick_count: Size) {
+  offer = step.offers[item]
+  choice = step.choices[offer.choice]
+  is_carried = offer.carried is not none
+  style = if choice.company is :all_picks { Style {} } else { muted }
+  match column {
+    :uses if is_carried => ui.label("")
+    :uses => ui.label(choice.usage.recent.with_commas(), style: style, align: :right)
+    :with_picks if is_carried => ui.label("carried", style: style)
+    :with_picks => ui.label(company_label(choice, pick_count), style: style)
+    :value => {
+      line = Line.new(offer.value(step.choices))
+      whole = StyledRange { start: 0, end: line.text.size, style }
+      item_label(line, [whole], step.menu.partings.of(item))
+    }
   }
 }
 
@@ -173,6 +191,18 @@ fn company_label(choice: Choice, pick_count: Size) -> Text {
     :all_picks => "all"
     :some_picks(_) => "{choice.shared_picks} of {pick_count}"
     :no_picks => "none"
+  }
+}
+
+// Shows the keys, or else why the line was refused.
+fn gap_help(step: Step, refused: Refusal?, edit requests: List<Request>) {
+  if refused is some(reason) {
+    ui.label(" {reason.message}", style: warning)
+  } else if step.line is not none {
+    ui.label(" Enter pick   Esc back to the list", style: muted)
+  } else {
+    ui.label(" ↑↓ move   Enter pick   Tab write   Esc back", style: muted)
+    if ui.is_pressed(:tab) { requests.push(:open_line) }
   }
 }
 
