@@ -2,6 +2,7 @@
 //
 // It only reads the value and the operators that touch it, since it may be asked about 100,000
 // carried values at once. `Pattern.takes` reads the whole command, and has to agree.
+import ./command { Command }
 import ./pattern { Pattern }
 import ./roles
 import ./splitting
@@ -28,11 +29,11 @@ pub fn of(chosen: Pattern, gap: Size, value: [u8]) -> Refusal? {
   parts = splitting.split(value, model.words[position].place).words
   if parts.is_empty() { return :empty }
   if parts.any(part => part.kind == :unclosed) { return :unclosed }
-  if parts.any(part => part.kind is :separator | :redirection) { return :operator }
+  if parts.any(part => part.is_operator()) { return :operator }
   if role is not :comment and parts.any(part => part.kind == :comment) { return :comment }
   if role is :comment and parts[0].kind != :comment { return :not_a_comment }
   [word] = parts else return :several_words
-  if not stays_apart(chosen, position, value, word) { return :merges }
+  if not stays_apart(model, position, value, word) { return :merges }
 
   is_redirected = position > 0 and model.words[position - 1].kind == :redirection
   match role {
@@ -45,20 +46,28 @@ pub fn of(chosen: Pattern, gap: Size, value: [u8]) -> Refusal? {
 
 // Whether the value is still a word of its own beside any operator that touches it. 2 isn't, before
 // >. `alone` is the word that it makes by itself.
-fn stays_apart(chosen: Pattern, position: Size, value: [u8], alone: Word) -> Bool {
-  model = chosen.model()
-  var texts = List<[u8]>()
-  if model.shape[position].touches_previous { texts.push(model.words[position - 1].text) }
-  texts.push(value)
+fn stays_apart(model: Command, position: Size, value: [u8], alone: Word) -> Bool {
+  before = touching_operator(model, position, position - 1)
+  after = touching_operator(model, position, position + 1)
 
-  var line = concat(texts)
-  if model.words.get(position + 1) is some(next)
-      and next.space.is_empty()
-      and next.kind is :separator | :redirection {
-    line.extend(next.text)
+  // Most gaps touch none, and there's no need to split the value alone a second time.
+  if before.is_empty() and after.is_empty() { return alone.text == value }
+
+  // If the value ends where it should, it has left `after` alone. That operator isn't compared,
+  // since it may split differently outside its command, as the `)c` of a=(b)c does.
+  expected: List<[u8]> = if before.is_empty() { [value] } else { [before, value] }
+  found = splitting.split(concat([before, value, after]), alone.place).words
+  found.first_items(expected.size).map(word => word.text[..]) == expected
+}
+
+// Returns the neighbor's text if it's an operator that touches the word at `position`, and
+// otherwise no bytes. The only other words that can touch a gap, such as a here-document, come
+// after it and start with a line break or a ), so no value can merge with them.
+fn touching_operator(model: Command, position: Size, neighbor: Int) -> [u8] {
+  word = model.words.get(neighbor) else return []
+  if word.is_operator() and model.shape[max(position, neighbor)].touches_previous {
+    word.text
+  } else {
+    []
   }
-
-  if line.size == value.size { return alone.text == value }
-  splitting.split(line, alone.place).words.first_items(texts.size).map(word => word.text[..])
-    == texts
 }

@@ -19,6 +19,8 @@ pub data Word { space: List<u8>, text: List<u8>, kind: Kind, place: Place }
 // How many bytes of the line it takes, with its space.
 pub fn Word.size(self) -> Size { @space.size + @text.size }
 
+pub fn Word.is_operator(self) -> Bool { @kind is :separator | :redirection }
+
 pub fn Word.is_line_break(self) -> Bool { @kind == :separator and @text == "\n" }
 
 pub data Line { words: List<Word>, trailing_space: List<u8> }
