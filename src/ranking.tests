@@ -57,7 +57,7 @@ const named_values: List<Text> = [
   "web1", "web10", "WEB1", "db", "db/app", "app.tgz", "web1:/app.tgz", "web1-db/web1", "tgz@web10",
 ]
 
-// A slow model of a gap's order as README.md gives it, for ASCII. A pick that its gap has never had
+// A slow model of a gap's order as NOTES.md gives it, for ASCII. A pick that its gap has never had
 // gives no names.
 fn slowly_ranked(history: [List<Text>], picks: [Text]) -> List<Text> {
   var names = Set<Text>()

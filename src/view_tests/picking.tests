@@ -85,7 +85,8 @@ test "README.md's first example runs as it's shown" {
     Player.new(example_history.utf8_lossy().lines().map(line => copy line), size: (100, 24))
   expect player.press("rsync").rows() == ["4 rsync -avz -e 'ssh -p 2222' ‹1› ‹2›"]
   expect player.press("\r").rows() == ["3 app.tar.gz", "1 dump.sql"]
-  expect player.press("dump\r").rows()[0] == "1 all admin@db1:/srv/incoming/"
+  expect player.press("dump").labels() == ["dump.sql"]
+  expect player.press("\r").rows()[0] == "1 all admin@db1:/srv/incoming/"
   expect player.press("web1\r").contains("NEW")
   expect player.prints(
     "\r",
