@@ -268,7 +268,6 @@ pub fn App.accept(edit self) {
   if @refused is not none { return }
   chosen = @pattern() else return
   if @steps.last() is some(step) and step.pick() is none { return }
-  prove every step in @steps { step.pick() is not none }
   picks = @picks()
   if picks.size == chosen.gaps.size {
     if @steps.any(step => step.line is not none) and not chosen.takes(picks) {
